@@ -1,0 +1,52 @@
+// The guests who are checked in, and the news that each has yet to be sent.
+import shared_state { Table, Tx, Visitor }
+import tasks
+import ./names { Name }
+
+// A guest who falls further behind than this misses news, but keeps their place in the game.
+const max_news_size = 16 << 10
+const news_added = tasks.Notify.new()
+
+type Guest { news: Text = "", has_missed_news: Bool = false }
+
+pub type Guests { rows: Table<Name, Guest> = Table() }
+
+pub fn Guests.new() -> Guests { Guests {} }
+
+pub fn Guests.visit_tables(edit self, edit visitor: Visitor) { @rows.visit(edit visitor) }
+
+// Returns false if the name is taken.
+pub fn Guests.check_in(edit self, name: Name) -> Bool {
+  if @rows.has(name) { return false }
+  @rows.put(name, Guest {})
+  true
+}
+
+pub fn Guests.check_out(edit self, name: Name) { @rows.remove(name) }
+
+pub fn Guests.names(self) -> List<Name> { @rows.keys().sorted() }
+
+// This is woken whenever the guest has news.
+pub fn bell(name: Name) -> tasks.Notify { news_added.derive_from_text(name) }
+
+pub fn Guests.tell(edit self, edit tx: Tx, name: Name, line: Str) {
+  if @rows.at(name).has_missed_news { return }
+  edit guest = @rows.at_to_edit(name)
+  guest.has_missed_news = guest.news.size + line.size > max_news_size
+  guest.news.add(if guest.has_missed_news { "* You missed some news.\n" } else { "* {line}\n" })
+  tx.wake_all(bell(name))
+}
+
+pub fn Guests.tell_others(edit self, edit tx: Tx, speaker: Name, line: Str) {
+  for name in @rows.keys() {
+    if name != speaker { @tell(edit tx, name, line) }
+  }
+}
+
+pub fn Guests.has_news(self, name: Name) -> Bool { not @rows.at(name).news.is_empty() }
+
+pub fn Guests.take_news(edit self, name: Name) -> Text {
+  edit guest = @rows.at_to_edit(name)
+  guest.has_missed_news = false
+  replace(edit guest.news, "")
+}

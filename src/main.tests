@@ -1,0 +1,88 @@
+// These tests run the real main on a simulated network and clock, so a wait takes no time and a
+// race can be repeated.
+import tasks
+import server/scenarios { checkpoint, close, send_sigterm, wait, write_bytes }
+
+with scenarios
+
+fn with_server(scenario: fn()) {
+  scenarios.run(main, settings: ["--listen", "127.0.0.1:8090"], scenario)
+}
+
+// Sends a line on the named connection, which stays open, and returns what arrives.
+fn send(connection: Str, line: Str) -> Text {
+  write_bytes(connection, "{line}\n", 1s).bytes().utf8_lossy().trim_end()
+}
+
+fn receive(connection: Str) -> Text {
+  write_bytes(connection, "", 200ms).bytes().utf8_lossy().trim_end()
+}
+
+fn check_in(name: Str) {
+  expect receive(name).ends_with("What name, please?")
+  expect send(name, name).starts_with("Welcome, {name}.")
+}
+
+test "a name belongs to one guest until they leave" {
+  with_server(() => {
+    check_in("Ann")
+    expect send("other", "ann lee").contains("A name is 1 to 16 letters")
+    expect send("other", "ANN") == "Ann is already staying here. What other name, please?"
+    if each(true, false) {
+      close("Ann")
+    } else {
+      expect write_bytes("Ann", "quit\n", 1s).is_closed()
+    }
+
+    wait(1s)
+    expect send("other", "ann").starts_with("Welcome, Ann.")
+  })
+}
+
+test "of those who ask for one name at once, one gets it" {
+  with_server(() => {
+    replies = simulate(only: [], () => tasks.map_index(3, i => send("client-{i}", "Ann")))
+    expect replies.count(reply => reply.contains("Welcome, Ann.")) == 1
+  })
+}
+
+test "guests hear each other" {
+  with_server(() => {
+    check_in("Ann")
+    check_in("Bo")
+    expect send("Ann", "say Mind the door") == "You say: Mind the door"
+    expect receive("Bo") == "* Ann says: Mind the door"
+    expect receive("Ann") == ""
+  })
+}
+
+test "a slip of the fingers doesn't end a stay" {
+  with_server(() => {
+    check_in("Ann")
+    expect send("Ann", "dance").starts_with("I beg your pardon?")
+    expect send("Ann", "x".repeat(257)) == "A line can have 256 bytes at most."
+    expect send("Ann", "who\r").starts_with("Ann")
+  })
+}
+
+test "a silent guest is checked out after a quarter of an hour" {
+  with_server(() => {
+    check_in("Ann")
+    wait(14m)
+    expect not write_bytes("Ann", "", 1s).is_closed()
+    wait(2m)
+    expect receive("Ann").ends_with("You dozed off, and have been checked out.")
+  })
+}
+
+test "a shutdown says goodbye, and doesn't wait for an idle guest" {
+  with_server(() => {
+    check_in("Ann")
+    since = checkpoint()
+    send_sigterm()
+    expect since.exit_codes() == [0]
+    elapsed_ms = checkpoint().at - since.at
+    expect elapsed_ms < 1000
+    expect receive("Ann") == "The hotel is closing. Goodbye."
+  })
+}

@@ -1,0 +1,104 @@
+// Handles one connection: it checks the guest in, answers each line, and passes on their news.
+import net
+import shared_state
+import tasks
+import server/listener { Connection }
+import ./commands
+import ./guests
+import ./names { Name }
+import ./state { Shared }
+
+const max_line_size = 256
+
+pub const options: listener.Options = listener.Options {
+  max_connections: 500,
+  memory_per_connection: 64 << 10,
+  idle_timeout: 15m,
+  shutdown_timeout: 4s,
+  limits: tasks.Limits { cpu: :per_slice(10s), memory: 64 << 20 },
+}
+
+// However the connection ends, even in a panic, its Stay is dropped and the guest checks out.
+unique type Stay { name: Name } cleanup check_out(name)
+
+fn check_out(name: Name) {
+  shared_state.change(Shared, (state, _) => state.check_out(name))
+}
+
+pub fn handle_connection(edit connection: Connection) {
+  stay = check_in(edit connection)
+  reply(edit connection, "Welcome, {stay.name}. Type 'help' to learn the ropes.")
+  loop {
+    line = next_line(edit connection, stay.name)
+    command = commands.parse(line) else {
+      reply(edit connection, "I beg your pardon? Type 'help' for the commands.")
+      continue
+    }
+
+    // News from before the command goes out ahead of its reply.
+    answer = shared_state.change(Shared, (state, tx) => {
+      news = state.guests.take_news(stay.name)
+      news + state.run(edit tx, stay.name, command)
+    })
+
+    reply(edit connection, answer)
+    if command is :quit { return }
+  }
+}
+
+// An empty line ends each reply.
+fn reply(edit connection: Connection, text: Str) { connection.send("{text}\n\n") }
+
+fn check_in(edit connection: Connection) -> Stay {
+  reply(edit connection, "This is the Revolving Door Hotel. What name, please?")
+  loop {
+    connection.mark_idle()
+    name = names.parse(connection.read_line(max_line_size).utf8_lossy()) else {
+      reply(edit connection, "A name is 1 to 16 letters from A to Z. What name, please?")
+      continue
+    }
+
+    if shared_state.change(Shared, (state, _) => state.guests.check_in(name)) {
+      return Stay { name }
+    }
+
+    reply(edit connection, "{name} is already staying here. What other name, please?")
+  }
+}
+
+// Sends the guest's news until they've typed a line.
+fn next_line(edit connection: Connection, name: Name) -> Text {
+  loop {
+    if has_news(name) {
+      connection.send(shared_state.change(Shared, (state, _) => state.guests.take_news(name)))
+    }
+
+    connection.mark_idle()
+    line = connection.read_line_or(
+      max_line_size,
+      guests.bell(name),
+      () => has_news(name),
+    ) catch :too_long {
+      connection.skip_line()
+      reply(edit connection, "A line can have {max_line_size} bytes at most.")
+      continue
+    }
+
+    if line is some(bytes) { return bytes.utf8_lossy() }
+  }
+}
+
+fn has_news(name: Name) -> Bool {
+  shared_state.read(Shared, state => state.guests.has_news(name))
+}
+
+// The listener calls this whenever a connection ends, unless handle_connection returned normally.
+pub fn send_goodbye(socket: net.Conn, reason: listener.EndReason) {
+  match reason {
+    :full => _ = Net.write(socket, "No vacancies. Please try later.\n")
+    :draining => _ = Net.write(socket, "The hotel is closing. Goodbye.\n")
+    :idle => _ = Net.write(socket, "You dozed off, and have been checked out.\n")
+    :too_long => _ = Net.write(socket, "That line is too long. Goodbye.\n")
+    :stopped(_) | :closed | :aborted => {}
+  }
+}
