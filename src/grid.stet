@@ -42,6 +42,11 @@ pub Square is Shown {
   fn text(self) -> Text { "{@column()}{@y + 1}" }
 }
 
+// Returns all of them, in reading order.
+pub fn squares() -> List<Square> {
+  List.filled_by(width * height, index => Square { x: index % width, y: index / width })
+}
+
 pub fn Square.column(self) -> Char { Char('a' + u8(@x)) }
 
 // Returns none at the outside wall.

@@ -8,8 +8,7 @@ expect "{corner_door.carry(a1, :counterclockwise)}" == "a2"
 expect a1.side(:east) == Side { pivot: corner_door, arm: :north, spin: :clockwise }
 
 test "a side is the same from both squares, and crossing it goes round its door" {
-  for index in 0..width * height {
-    square = Square { x: index % width, y: index / width }
+  for square in squares() {
     for direction in Direction.all {
       side = square.side(direction) else continue
       next = side.pivot.carry(square, side.spin)
