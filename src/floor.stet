@@ -1,0 +1,116 @@
+// The maze itself: its doors, and who and what stands where.
+import ./blueprint
+import ./doors { Door }
+import ./grid { Direction, Pivot, Side, Square }
+import ./names { Name }
+
+// A suitcase is known by the guest who is delivering it. Trunks are lost property.
+pub type Thing = guest(Name) | suitcase(Name) | trunk(Int)
+
+pub type Floor {
+  pub readonly doors: Map<Pivot, Door>,
+  pub readonly places: Map<Thing, Square> = Map(),
+}
+  // No two things are ever on one square.
+  claim every thing, square in @places {
+    every other, other_square in @places { thing == other or square != other_square }
+  }
+
+pub fn Floor.new(drawing: Str) -> Floor {
+  var floor = Floor { doors: blueprint.read_doors(drawing) }
+
+  // allow(slow-guard): a floor holds few things.
+  for number, square in blueprint.find(drawing, '#') { floor.put(:trunk(number), square) }
+  floor
+}
+
+pub fn Floor.thing_at(self, square: Square) -> Thing? {
+  claim if result is some(thing) { @places.get(thing) == square } else { @is_free(square) }
+
+  for thing, place in @places {
+    if place == square { return thing }
+  }
+
+  none
+}
+
+pub fn Floor.is_free(self, square: Square) -> Bool { @places.all((_, place) => place != square) }
+
+// Brings something in from the lobby. After that, it only moves by a step or with a door.
+pub fn Floor.put(edit self, thing: Thing, square: Square) {
+  require @is_free(square) and not @places.has(thing)
+
+  @places[thing] = square
+}
+
+// Takes a guest and their belongings off the floor.
+pub fn Floor.leave(edit self, name: Name) {
+  claim every thing: Thing {
+    @places.get(thing)
+      == if thing == :guest(name) or thing == :suitcase(name) {
+        none
+      } else {
+        (old @places).get(thing)
+      }
+  }
+
+  @places.swap_remove(:guest(name))
+  @places.swap_remove(:suitcase(name))
+}
+
+// Returns that side of the square, if a wing is closing it.
+pub fn Floor.wing(self, square: Square, direction: Direction) -> Side? {
+  claim if square.next(direction) is some(next) { (result is none) == @is_open(square, next) }
+
+  side = try square.side(direction)
+  if (try @doors.get(side.pivot)).wings.has(side.arm) { side } else { none }
+}
+
+// The squares are neighbors, and no wing of any door lies between them.
+pub spec fn Floor.is_open(self, a: Square, b: Square) -> Bool {
+  a.distance(b) == 1 and every pivot, door in @doors {
+    every arm: Direction {
+      not (door.wings.has(arm) and grid.lies_between(pivot, arm, a, b))
+    }
+  }
+}
+
+pub fn Floor.is_within_reach(self, from: Square, to: Square) -> Bool {
+  claim result == @is_open(from, to)
+
+  Direction.all.any(direction => from.next(direction) == to and @wing(from, direction) is none)
+}
+
+pub type Obstacle = outside_wall | wing(Side) | occupied(Thing)
+
+// Takes one step. A guest changes places with a trunk or their own suitcase. Otherwise a suitcase
+// that's being towed follows them, if it's within reach.
+pub fn Floor.walk(edit self, name: Name, direction: Direction, is_towing: Bool) fails Obstacle {
+  require @places.has(:guest(name))
+  claim if fails { identical(self, old self) }
+  claim if succeeds {
+    @places.get(:guest(name)) == (old @places)[:guest(name)].next(direction)
+  }
+
+  claim identical(@doors, old @doors)
+
+  // Nothing appears, vanishes or passes through a wing.
+  claim every thing: Thing { @places.has(thing) == (old @places).has(thing) }
+  claim every thing, from in old @places {
+    @places[thing] == from or (old self).is_open(from, @places[thing])
+  }
+
+  from = @places[:guest(name)]
+  to = from.next(direction) else fail Obstacle.outside_wall
+  if @wing(from, direction) is some(side) { fail Obstacle.wing(side) }
+
+  suitcase = Thing.suitcase(name)
+  if @thing_at(to) is some(thing) {
+    if thing != suitcase and thing is not :trunk(_) { fail Obstacle.occupied(thing) }
+    @places[thing] = from
+  } else if is_towing and @places.get(suitcase) is some(behind) and @is_within_reach(behind, from) {
+    @places[suitcase] = from
+  }
+
+  @places[:guest(name)] = to
+}

@@ -1,0 +1,23 @@
+// Helpers for tests that draw a corner of the floor.
+import ./blueprint
+import ./floor { Floor, Thing }
+
+pub const ann = Thing.guest("Ann")
+pub const bo = Thing.guest("Bo")
+pub const anns_suitcase = Thing.suitcase("Ann")
+pub const bos_suitcase = Thing.suitcase("Bo")
+
+// A and B are Ann and Bo, and a and b are their suitcases.
+pub fn sketch(drawing: Str) -> Floor {
+  var sketched = Floor(drawing)
+  for (mark, thing) in [('A', ann), ('B', bo), ('a', anns_suitcase), ('b', bos_suitcase)] {
+    for square in blueprint.find(drawing, Char(mark)) { sketched.put(thing, square) }
+  }
+
+  sketched
+}
+
+// Returns their squares, as in "a1 b2".
+pub fn where_are(sketched: Floor, things: [Thing]) -> Text {
+  things.map(thing => "{sketched.places[thing]}").join(" ")
+}
