@@ -42,5 +42,14 @@ pub fn Door.geared(self, spin: Spin) -> Spin {
 
 // The door as it is after `group` has made a quarter turn, which may not concern it.
 pub fn Door.after_turn(self, group: Group, spin: Spin) -> Door {
+  claim result.group == @group and result.is_reversed == @is_reversed
+  claim if @group != group { result == self }
+  claim if @group == group {
+    every arm: Direction {
+      result.wings.has(arm.turned(if @is_reversed { grid.opposite(spin) } else { spin }))
+        == @wings.has(arm)
+    }
+  }
+
   if @group == group { Door { ..self, wings: @wings.turned(@geared(spin)) } } else { self }
 }

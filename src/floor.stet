@@ -1,7 +1,9 @@
 // The maze itself: its doors, and who and what stands where.
+part turns
+
 import ./blueprint
-import ./doors { Door }
-import ./grid { Direction, Pivot, Side, Square }
+import ./doors { Door, Group }
+import ./grid { Direction, Pivot, Side, Spin, Square }
 import ./names { Name }
 
 // A suitcase is known by the guest who is delivering it. Trunks are lost property.
@@ -15,9 +17,20 @@ pub type Floor {
   claim every thing, square in @places {
     every other, other_square in @places { thing == other or square != other_square }
   }
+  claim gears_are_apart(@doors)
+
+// Linked doors mustn't share a square, or one turn could sweep something two ways.
+fn gears_are_apart(all: Map<Pivot, Door>) -> Bool {
+  all.all((a, door) => all.all((b, other) => {
+    a == b or door.group != other.group or (a.x - b.x).abs() > 1 or (a.y - b.y).abs() > 1
+  }))
+}
 
 pub fn Floor.new(drawing: Str) -> Floor {
-  var floor = Floor { doors: blueprint.read_doors(drawing) }
+  drawn = blueprint.read_doors(drawing)
+  if not gears_are_apart(drawn) { panic("a blueprint links two doors that share a square") }
+
+  var floor = Floor { doors: drawn }
 
   // allow(slow-guard): a floor holds few things.
   for number, square in blueprint.find(drawing, '#') { floor.put(:trunk(number), square) }

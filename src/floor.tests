@@ -43,3 +43,63 @@ test "a guest changes places with their own suitcase, or with a trunk" {
   floor.walk("Bo", :south, true)
   expect where_are(floor, [bo, :trunk(0), bos_suitcase]) == "c2 c1 b1"
 }
+
+// Turns the group of the door at a1:b2.
+fn Floor.turn_corner(edit self, spin: Spin, pushers: [Thing] = []) {
+  group = @doors[Pivot { x: 1, y: 1 }].group
+  @turn(Turn { group, spin, pushers: pushers.map(pusher => @places[pusher]) })
+}
+
+test "a pusher follows their wing, and a geared door sweeps a stranger the other way" {
+  var floor = sketch("""
+    +------------------------
+    | A | .   B | .   . | b
+    |   1       1       o
+    """)
+  floor.turn_corner(:clockwise, [ann])
+  expect floor == sketch("""
+    +------------------------
+    | .   A   .   .   . | b
+    |   1--- ---1       o
+    | .   .   B
+    """)
+}
+
+test "a full door goes round with everyone in it" {
+  var floor = sketch("""
+    +--------
+    | A | a
+    |---o---
+    | b | B
+    """)
+  floor.turn_corner(:clockwise, [ann])
+  expect where_are(floor, [ann, anns_suitcase, bo, bos_suitcase]) == "b1 b2 a2 a1"
+}
+
+test "a distant suitcase jams the whole group" {
+  before = sketch("""
+    +----------------
+    | A | .   B | .
+    |   1       1
+    | .   .   b
+    """)
+  var floor = copy before
+  expect floor.turn_corner(:clockwise, [ann]) fails :collision(
+    Pivot { x: 3, y: 1 },
+    :guest("Bo"),
+    :suitcase("Bo"),
+    Square { x: 2, y: 1 },
+  )
+  expect floor == before
+}
+
+test "a trunk jams a wing that comes toward it, and not one that goes away" {
+  var floor = sketch("""
+    +--------
+    | . |###
+    |   o
+    """)
+  expect floor.turn_corner(:clockwise) fails :trunk(Pivot { x: 1, y: 1 }, Square { x: 1, y: 0 })
+  floor.turn_corner(:counterclockwise)
+  expect where_are(floor, [:trunk(0)]) == "b1"
+}

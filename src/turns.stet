@@ -1,0 +1,125 @@
+// Turning a group of doors: what it sweeps along, and what jams it.
+part of floor
+
+// A quarter turn of a whole group. `pushers` has the squares of the guests who are pushing, each of
+// whom follows their wing round.
+pub data Turn { group: Group, spin: Spin, pushers: List<Square> = [] }
+
+pub type Jam =
+  | trunk(door: Pivot, square: Square)  // A trunk is too heavy for a wing to sweep.
+  | collision(door: Pivot, swept: Thing, against: Thing, square: Square)
+
+// A door taking something to the next square.
+pub data Ride { door: Pivot, to: Square }
+
+// Returns none if whatever is on the square would stay there.
+pub fn Floor.ride(self, turn: Turn, from: Square) -> Ride? {
+  claim if result is some(ride) { @carries(turn, ride.door, from, ride.to) }
+  claim (result is none) == @leaves_alone(turn, from)
+
+  for pivot, door in @doors {
+    if door.group != turn.group or not pivot.touches(from) { continue }
+
+    spin = door.geared(turn.spin)
+    if turn.pushers.has(from) or door.wings.sweep(pivot, spin, from) {
+      return Ride { door: pivot, to: pivot.carry(from, spin) }
+    }
+  }
+
+  none
+}
+
+// Returns what would stop the turn, if anything would.
+pub fn Floor.jam(self, turn: Turn) -> Jam? {
+  claim if result is some(jam) { @is_real(turn, jam) }
+  claim if result is none {
+    every _, from in @places {
+      every _, square in @places {
+        if @ride(turn, from) is some(ride) and ride.to == square { @ride(turn, square) is not none }
+      }
+    }
+  }
+
+  for thing, from in @places {
+    ride = @ride(turn, from) else continue
+    if thing is :trunk(_) { return :trunk(ride.door, from) }
+
+    against = @thing_at(ride.to) else continue
+    if @ride(turn, ride.to) is none { return :collision(ride.door, thing, against, ride.to) }
+  }
+
+  none
+}
+
+pub fn Floor.turn(edit self, turn: Turn) fails Jam {
+  // A jam changes nothing, and the cause that it names is really there.
+  claim if fails { identical(self, old self) }
+  claim if fails Jam(jam) { (old self).is_real(turn, jam) }
+
+  // Every door of the group turns, and no other.
+  claim if succeeds {
+    every pivot, door in old @doors { @doors.get(pivot) == door.after_turn(turn.group, turn.spin) }
+  }
+
+  // Nothing appears, vanishes or passes through a wing.
+  claim every thing: Thing { @places.has(thing) == (old @places).has(thing) }
+  claim if succeeds {
+    every thing, from in old @places { (old self).keeps_clear_of_wings(turn, from, @places[thing]) }
+  }
+
+  if @jam(turn) is some(jam) { fail jam }
+
+  var places = @places, turned = @doors
+  for _, edit square in places { square = @ride(turn, square)?.to else square }
+  for _, edit door in turned { door = door.after_turn(turn.group, turn.spin) }
+  @places = places
+  @doors = turned
+}
+
+// The door is turning, and takes whatever is on `from` round to `to`.
+pub spec fn Floor.carries(self, turn: Turn, pivot: Pivot, from: Square, to: Square) -> Bool {
+  @doors.get(pivot) is some(door)
+    and disturbs(turn, pivot, door, from)
+    and grid.is_quarter_turn(pivot, door.geared(turn.spin), from, to)
+}
+
+pub spec fn Floor.leaves_alone(self, turn: Turn, square: Square) -> Bool {
+  every pivot, door in @doors { not disturbs(turn, pivot, door, square) }
+}
+
+// One of the door's wings passes over the square, or someone is pushing it from there.
+spec fn disturbs(turn: Turn, pivot: Pivot, door: Door, square: Square) -> Bool {
+  is_swept = any arm: Direction {
+    door.wings.has(arm) and grid.passes_over(pivot, arm, door.geared(turn.spin), square)
+  }
+
+  door.group == turn.group and (is_swept or (pivot.touches(square) and turn.pushers.has(square)))
+}
+
+// Either no wing comes by and the thing stays put, or it goes round at the same pace as one door,
+// and no other door that's turning can reach the two squares.
+pub spec fn Floor.keeps_clear_of_wings(self, turn: Turn, from: Square, to: Square) -> Bool {
+  if from == to { return @leaves_alone(turn, from) }
+
+  not @leaves_alone(turn, from) and every pivot, door in @doors {
+    if door.group == turn.group and (pivot.touches(from) or pivot.touches(to)) {
+      @carries(turn, pivot, from, to)
+    }
+  }
+}
+
+pub spec fn Floor.is_real(self, turn: Turn, jam: Jam) -> Bool {
+  match jam {
+    :trunk(pivot, square) => {
+      (any thing, place in @places { thing is :trunk(_) and place == square })
+        and @doors.get(pivot) is some(door)
+        and disturbs(turn, pivot, door, square)
+    }
+    :collision(pivot, swept, against, square) => {
+      @places.get(swept) is some(from)
+        and @carries(turn, pivot, from, square)
+        and @places.get(against) == square
+        and @leaves_alone(turn, square)
+    }
+  }
+}
