@@ -1,8 +1,11 @@
 // What a guest can type.
 
-pub type Command = who | say(Text) | help | quit
+pub type Command = jobs | take_job(Int?) | give_up | who | say(Text) | help | quit
 
 pub const help = """
+  jobs           read the lobby's board
+  take [NUMBER]  take that job, or else the oldest, and enter the maze
+  give up        drop your job and return to the lobby, from anywhere
   who            list the guests
   say WORDS      speak to everyone
   help, quit
@@ -18,6 +21,10 @@ pub fn parse(line: Str) -> Command? {
   }
 
   match line.lower_ascii().words().list() {
+    ["jobs"] => :jobs
+    ["take"] => :take_job(none)
+    ["take", number] => :take_job(try number.to_int())
+    ["give", "up"] | ["giveup" | "lobby"] => :give_up
     ["who"] => :who
     ["help" | "?"] => :help
     ["quit"] => :quit

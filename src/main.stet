@@ -15,7 +15,7 @@ data Options is cli.Cli {
 // The exit code is 2 for a bad option, and 1 for any other failure.
 fn main() {
   Options { listen: address } = cli.read<Options>("hotel")
-  with Shared = state.new() {
+  with Shared = state.new(Random.below(1 << 32)) {
     has_listened = listener.serve(
       address.host,
       address.port,

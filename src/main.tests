@@ -86,3 +86,29 @@ test "a shutdown says goodbye, and doesn't wait for an idle guest" {
     expect receive("Ann") == "The hotel is closing. Goodbye."
   })
 }
+
+test "taking a job posts another, and giving it up leads back to the lobby" {
+  with_server(() => {
+    check_in("Ann")
+    check_in("Bo")
+    expect send("Ann", "take 2").contains("Job 2: a suitcase of")
+    expect receive("Bo").starts_with("* New on the board! Job 6:")
+    expect send("Ann", "take 3").starts_with("You have a job already.")
+    board = send("Bo", "jobs")
+    expect board.lines().map(line => line[4..5]) == ["1", "3", "4", "5", "6"]
+
+    expect send("Ann", "give up").contains("back to the lobby")
+    expect send("Ann", "give up") == "You're in the lobby already."
+    expect send("Ann", "take").contains("Job 1:")
+  })
+}
+
+test "of those who reach for one job at once, one gets it" {
+  with_server(() => {
+    guests = ["Ann", "Bo", "Cy"]
+    for name in guests { check_in(name) }
+    replies = simulate(only: [], () => tasks.map(guests, name => send(name, "take 3")))
+    expect replies.count(reply => reply.contains("Job 3:")) == 1
+    expect replies.count(reply => reply.contains("That job isn't on the board.")) == 2
+  })
+}

@@ -1,0 +1,51 @@
+// The rules of play for guests who are out on a job. Anyone else is in the lobby, which is off the
+// floor and has room for everybody.
+import ./floor { Floor }
+import ./grid { Square }
+import ./jobs { Job }
+import ./names { Name }
+
+pub data Errand { job: Job }
+
+pub type Hotel { pub readonly floor: Floor, pub readonly errands: Map<Name, Errand> = Map() }
+
+pub fn Hotel.new(drawing: Str) -> Hotel { Hotel { floor: Floor(drawing) } }
+
+pub fn Hotel.is_in_lobby(self, name: Name) -> Bool { not @errands.has(name) }
+
+pub fn Hotel.square_of(self, name: Name) -> Square { @floor.places[:guest(name)] }
+
+pub type Refusal = has_a_job | entrances_full
+
+// Brings a guest and their suitcase in from the lobby.
+pub fn Hotel.enter(edit self, name: Name, job: Job) fails Refusal {
+  if not @is_in_lobby(name) { fail Refusal.has_a_job }
+  (square, beside) = @entrance() else fail Refusal.entrances_full
+
+  // allow(slow-guard): a floor holds few things.
+  @floor.put(:guest(name), square)
+
+  // allow(slow-guard): likewise.
+  @floor.put(:suitcase(name), beside)
+  @errands[name] = Errand { job }
+}
+
+// Finds two free squares along the south wall with no wing between them, near the middle.
+fn Hotel.entrance(self) -> (Square, Square)? {
+  y = grid.height - 1
+  List
+    .filled_by(grid.width - 1, x => (Square { x, y }, Square { x: x + 1, y }))
+    .filter(((a, b)) => @floor.is_free(a) and @floor.is_free(b) and @floor.is_within_reach(a, b))
+    .min_by(((_, b)) => (b.x - grid.width / 2).abs())
+}
+
+// Ends the guest's job, if they have one.
+pub fn Hotel.return_to_lobby(edit self, name: Name) {
+  // Nothing can stop it, and it leaves nothing of theirs behind.
+  claim never panics
+  claim @is_in_lobby(name)
+  claim not @floor.places.has(:guest(name)) and not @floor.places.has(:suitcase(name))
+
+  @floor.leave(name)
+  @errands.swap_remove(name)
+}
