@@ -1,11 +1,12 @@
 // What a guest can type.
 
-pub type Command = jobs | take_job(Int?) | give_up | who | say(Text) | help | quit
+pub type Command = jobs | take_job(Int?) | give_up | look | who | say(Text) | help | quit
 
 pub const help = """
   jobs           read the lobby's board
   take [NUMBER]  take that job, or else the oldest, and enter the maze
   give up        drop your job and return to the lobby, from anywhere
+  look           draw the map, as an empty line does
   who            list the guests
   say WORDS      speak to everyone
   help, quit
@@ -25,6 +26,7 @@ pub fn parse(line: Str) -> Command? {
     ["take"] => :take_job(none)
     ["take", number] => :take_job(try number.to_int())
     ["give", "up"] | ["giveup" | "lobby"] => :give_up
+    [] | ["look" | "l" | "map"] => :look
     ["who"] => :who
     ["help" | "?"] => :help
     ["quit"] => :quit

@@ -4,3 +4,4 @@ expect parse(each("dance", "who else", "say", "say  ", "say a\rb", "say \u{1b}[2
 expect parse("take") == :take_job(none) and parse("take 12") == :take_job(12)
 expect parse(each("take five", "take 99999999999999999999")) is none
 expect parse(each("give up", "giveup", "lobby")) == :give_up
+expect parse(each("", " ", "l", "look", "map")) == :look

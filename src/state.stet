@@ -6,6 +6,7 @@ import ./guests { Guests }
 import ./hotel { Hotel }
 import ./jobs { Board }
 import ./names { Name }
+import ./picture
 import ./plan
 
 pub shared port Shared = SharedState<State>
@@ -29,14 +30,22 @@ pub fn State.run(edit self, edit tx: Tx, name: Name, command: Command) -> Text {
     :jobs => @list_jobs()
     :take_job(number) => @take_job(edit tx, name, number)
     :give_up => @give_up(name)
+    :look => look(@hotel, name)
     :who => @guests.names().join("\n")
     :say(speech) => {
       @guests.tell_others(edit tx, name, "{name} says: {speech}")
       "You say: {speech}"
     }
-    :help => commands.help
+    :help => "{commands.help}\n{picture.legend}"
     :quit => "Do come round again."
   }
+}
+
+fn look(seen: Hotel, name: Name) -> Text {
+  map = picture.draw(seen, name)
+  errand = seen.errands.get(name) else return "{map}\nYou're in the lobby. Type 'take' for a job."
+  suitcase = seen.floor.places[:suitcase(name)]
+  "{map}\n{errand.job}\nYou're at {seen.square_of(name)}. Your suitcase is at {suitcase}."
 }
 
 fn State.list_jobs(self) -> Text { @board.jobs.map(job => "{job}").join("\n") }
@@ -53,7 +62,7 @@ fn State.take_job(edit self, edit tx: Tx, name: Name, number: Int?) -> Text {
   }
 
   @replace_job(edit tx, position)
-  "{job}"
+  look(@hotel, name)
 }
 
 fn State.replace_job(edit self, edit tx: Tx, position: Size) {
