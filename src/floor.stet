@@ -37,6 +37,10 @@ pub fn Floor.new(drawing: Str) -> Floor {
   floor
 }
 
+pub fn Floor.pivots_of(self, group: Group) -> List<Pivot> {
+  @doors.filter((_, door) => door.group == group).keys()
+}
+
 pub fn Floor.thing_at(self, square: Square) -> Thing? {
   claim if result is some(thing) { @places.get(thing) == square } else { @is_free(square) }
 

@@ -1,11 +1,13 @@
 // The rules of play for guests who are out on a job. Anyone else is in the lobby, which is off the
 // floor and has room for everybody.
-import ./floor { Floor }
-import ./grid { Square }
+part moves
+
+import ./floor { Floor, Jam, Thing, Turn }
+import ./grid { Direction, Pivot, Side, Spin, Square }
 import ./jobs { Job }
 import ./names { Name }
 
-pub data Errand { job: Job }
+pub data Errand { job: Job, is_towing: Bool = true }
 
 pub type Hotel { pub readonly floor: Floor, pub readonly errands: Map<Name, Errand> = Map() }
 

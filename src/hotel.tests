@@ -1,5 +1,5 @@
 import ./plan
-import ./sketches { ann, anns_suitcase, where_are }
+import ./sketches { ann, anns_suitcase, bo, bos_suitcase, sketch, where_are }
 
 // It goes to e1.
 const job = Job { number: 1, contents: "bees", room: plan.rooms[5], tip: 7 }
@@ -21,4 +21,72 @@ test "nobody enters while the south wall is lined with guests" {
 
   hotel.return_to_lobby("C")
   hotel.enter("Ann", job)
+}
+
+// Each guest in the drawing is out on `job`.
+fn staged(drawing: Str) -> Hotel {
+  var hotel = Hotel { floor: sketch(drawing) }
+  for thing in hotel.floor.places.keys() {
+    if thing is :guest(name) { hotel.errands[name] = Errand { job } }
+  }
+
+  hotel
+}
+
+const first_door = Pivot { x: 1, y: 1 }
+const second_door = Pivot { x: 3, y: 1 }
+
+test "pushing a reversed door turns it the way that it's pushed, and leaves the suitcase behind" {
+  var hotel = staged("""
+    +----------------
+    | B | b   A | .
+    |   1       1
+    | .   .   a
+    """)
+  report = hotel.go("Ann", [:east])
+  expect report.events[0] == :pushed(second_door, :clockwise, [first_door])
+  expect report.events.has(:carried("Ann", bo, Square { x: 0, y: 1 }))
+  expect where_are(hotel.floor, [ann, anns_suitcase, bo, bos_suitcase]) == "d1 c2 a2 b1"
+}
+
+test "a path ends at the first step that's stopped" {
+  var hotel = staged("""
+    +------------
+    | . | A   a
+    |   M
+    """)
+  expect hotel.go("Ann", [:west, :south]) == Report { stop: :motor_driven(first_door) }
+  expect hotel.go("Ann", [:east, :north, :south]).stop == :outside_wall
+  expect where_are(hotel.floor, [ann]) == "c1"
+}
+
+test "a delivery needs the suitcase too, and happens once" {
+  var hotel = staged("""
+    +----------------
+    | .   .   a   A
+    """)
+  hotel.set_towing("Ann", false)
+  expect hotel.go("Ann", [:east, :west]) == Report {}
+  hotel.set_towing("Ann", true)
+  expect hotel.go("Ann", [:east, :west, :east]) == Report { events: [:delivered("Ann", job)] }
+  expect hotel.is_in_lobby("Ann")
+}
+
+test "a suitcase on the mat isn't delivered through a wing" {
+  var hotel = staged("""
+    +--------------------------------
+    | .   .   .   .   a | .   A
+    |                   o
+    """)
+  expect hotel.go("Ann", [:west]) == Report {}
+  expect hotel.go("Ann", [:south, :west]).events == [:delivered("Ann", job)]
+}
+
+test "a stranger's push can finish a delivery" {
+  var hotel = staged("""
+    +------------------------
+    | A | a   .   b   .   B
+    |   1               1---
+    """)
+  expect hotel.go("Ann", [:east]).events.last() == :delivered("Bo", job)
 }

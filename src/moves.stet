@@ -1,0 +1,92 @@
+// Walking, pushing and delivering.
+part of hotel
+
+pub type Event =
+  | pushed(door: Pivot, spin: Spin, linked: List<Pivot>)
+  | carried(pusher: Name, thing: Thing, to: Square)
+  | delivered(name: Name, job: Job)
+
+// Why a step wasn't taken.
+pub type Stop =
+  | outside_wall
+  | occupied(Thing)
+  | jammed(Jam)
+  | motor_driven(Pivot)
+  | too_heavy(Pivot)
+
+pub data Report { events: List<Event> = [], stop: Stop? = none }
+
+// Follows the path until it ends, a step is stopped or the guest's suitcase is delivered.
+pub fn Hotel.go(edit self, name: Name, path: [Direction]) -> Report {
+  var events = List<Event>()
+  for direction in path {
+    if @is_in_lobby(name) { break }
+    happened = @step(name, direction) catch stop { return Report { events, stop } }
+    events.append(happened)
+    events.append(@deliver())
+  }
+
+  Report { events }
+}
+
+// A step into a wing is a push.
+fn Hotel.step(edit self, name: Name, direction: Direction) -> List<Event> fails Stop {
+  claim if fails { identical(@floor, old @floor) }
+
+  @floor.walk(name, direction, @errands[name].is_towing) catch obstacle {
+    match obstacle {
+      :outside_wall => fail Stop.outside_wall
+      :occupied(thing) => fail Stop.occupied(thing)
+      :wing(side) => return @push(name, side)
+    }
+  }
+
+  []
+}
+
+// Pushing takes both hands, so the suitcase only comes along if a wing sweeps it.
+fn Hotel.push(edit self, name: Name, side: Side) -> List<Event> fails Stop {
+  claim if fails { identical(@floor, old @floor) }
+
+  door = @floor.doors[side.pivot]
+  turn = Turn { group: door.group, spin: door.geared(side.spin), pushers: [@square_of(name)] }
+  match door.group.drive {
+    :hand => {}
+    :motor => fail Stop.motor_driven(side.pivot)
+    :heavy => fail Stop.too_heavy(side.pivot)
+  }
+
+  rides = @turn(turn, name) catch jam { fail Stop.jammed(jam) }
+  linked = @floor.pivots_of(turn.group).filter(pivot => pivot != side.pivot)
+  [Event.pushed(side.pivot, side.spin, linked)] + rides
+}
+
+fn Hotel.turn(edit self, turn: Turn, pusher: Name) -> List<Event> fails Jam {
+  claim if fails { identical(self, old self) }
+
+  before = @floor.places
+  @floor.turn(turn)
+  moved = @floor.places.filter((thing, square) => square != before[thing])
+  moved.map((thing, square) => Event.carried(pusher, thing, square))
+}
+
+// Ends the job of everyone who has arrived, whether or not it was their own doing.
+fn Hotel.deliver(edit self) -> List<Event> {
+  var events = List<Event>()
+  for name, errand in @errands.filter((name, errand) => @has_arrived(name, errand.job.room.mat)) {
+    @return_to_lobby(name)
+    events.push(:delivered(name, errand.job))
+  }
+
+  events
+}
+
+// Either the guest or their suitcase is on the mat, and the other is within reach.
+fn Hotel.has_arrived(self, name: Name, mat: Square) -> Bool {
+  (guest, suitcase) = (@square_of(name), @floor.places[:suitcase(name)])
+  (guest == mat or suitcase == mat) and @floor.is_within_reach(guest, suitcase)
+}
+
+pub fn Hotel.set_towing(edit self, name: Name, is_towing: Bool) {
+  @errands[name].is_towing = is_towing
+}
