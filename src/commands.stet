@@ -1,10 +1,26 @@
 // What a guest can type.
+import ./grid { Direction }
 
-pub type Command = jobs | take_job(Int?) | give_up | look | who | say(Text) | help | quit
+pub type Command =
+  | act(Action)
+  | jobs
+  | take_job(Int?)
+  | give_up
+  | look
+  | who
+  | say(Text)
+  | help
+  | quit
+
+// These are only for a guest who is out on a job.
+pub type Action = go(List<Direction>) | preview(List<Direction>) | drop | grab
 
 pub const help = """
   jobs           read the lobby's board
   take [NUMBER]  take that job, or else the oldest, and enter the maze
+  n, e, s, w     take a step, or several, as in 'nnew'. A step into a wing pushes its door
+  preview STEPS  see what those steps would do, as in 'preview nne' or 'p nne'
+  drop, grab     stop towing your suitcase, or start again
   give up        drop your job and return to the lobby, from anywhere
   look           draw the map, as an empty line does
   who            list the guests
@@ -21,7 +37,9 @@ pub fn parse(line: Str) -> Command? {
     return if speech.chars.any(char => char.is_unsafe_to_print()) { none } else { :say(speech) }
   }
 
-  match line.lower_ascii().words().list() {
+  lowered = line.lower_ascii()
+  words = lowered.words().list()
+  match words {
     ["jobs"] => :jobs
     ["take"] => :take_job(none)
     ["take", number] => :take_job(try number.to_int())
@@ -30,6 +48,27 @@ pub fn parse(line: Str) -> Command? {
     ["who"] => :who
     ["help" | "?"] => :help
     ["quit"] => :quit
-    else => none
+    ["drop"] => :act(:drop)
+    ["grab"] => :act(:grab)
+    ["preview" | "p", _, ..] => :act(:preview(try parse_path(words[1..])))
+    ["go" | "push", _, ..] => :act(:go(try parse_path(words[1..])))
+    else => :act(:go(try parse_path(words)))
   }
+}
+
+// Each word is a direction, or a run of their initials.
+fn parse_path(words: [Str]) -> List<Direction>? {
+  var path = List<Direction>()
+  for word in words {
+    if Direction.from_name(word) is some(direction) {
+      path.push(direction)
+      continue
+    }
+
+    for initial in word.bytes {
+      path.push(try Direction.all.first_where(direction => direction.name[0] == initial))
+    }
+  }
+
+  path
 }

@@ -1,4 +1,4 @@
-// The guests who are checked in, and the news that each has yet to be sent.
+// The guests who are checked in, their tips, and the news that each has yet to be sent.
 import shared_state { Table, Tx, Visitor }
 import tasks
 import ./names { Name }
@@ -7,7 +7,7 @@ import ./names { Name }
 const max_news_size = 16 << 10
 const news_added = tasks.Notify.new()
 
-type Guest { news: Text = "", has_missed_news: Bool = false }
+type Guest { tips: Int = 0, news: Text = "", has_missed_news: Bool = false }
 
 pub type Guests { rows: Table<Name, Guest> = Table() }
 
@@ -25,6 +25,10 @@ pub fn Guests.check_in(edit self, name: Name) -> Bool {
 pub fn Guests.check_out(edit self, name: Name) { @rows.remove(name) }
 
 pub fn Guests.names(self) -> List<Name> { @rows.keys().sorted() }
+
+pub fn Guests.tips(self, name: Name) -> Int { @rows.at(name).tips }
+
+pub fn Guests.tip(edit self, name: Name, dollars: Int) { @rows.at_to_edit(name).tips += dollars }
 
 // This is woken whenever the guest has news.
 pub fn bell(name: Name) -> tasks.Notify { news_added.derive_from_text(name) }

@@ -23,6 +23,14 @@ fn check_in(name: Str) {
   expect send(name, name).starts_with("Welcome, {name}.")
 }
 
+// The first guest enters at g8, and the second at e8, each with a suitcase to the east.
+fn start_jobs(guests: [Str]) {
+  for name in guests {
+    check_in(name)
+    expect send(name, "take").contains("Your suitcase is in tow")
+  }
+}
+
 test "a name belongs to one guest until they leave" {
   with_server(() => {
     check_in("Ann")
@@ -110,5 +118,17 @@ test "of those who reach for one job at once, one gets it" {
     replies = simulate(only: [], () => tasks.map(guests, name => send(name, "take 3")))
     expect replies.count(reply => reply.contains("Job 3:")) == 1
     expect replies.count(reply => reply.contains("That job isn't on the board.")) == 2
+  })
+}
+
+test "a preview shows the move without making it, or troubling anyone" {
+  with_server(() => {
+    start_jobs(["Ann", "Bo"])
+    _ = send("Bo", "n")
+    before = send("Ann", "look")
+    preview = send("Ann", "preview nw")
+    expect send("Ann", "look") == before and receive("Bo") == ""
+    expect preview
+      == "If you did that now:\n{send("Ann", "nw")}\nThat was a preview. Nothing has moved."
   })
 }

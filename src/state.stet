@@ -1,11 +1,13 @@
 // The state that all connections share, and what each command does to it. A change runs on a draft,
 // so if it panics, the state stays as it was and the other connections carry on.
 import shared_state { SharedState, Tx, Visitor }
-import ./commands { Command }
+import ./commands { Action, Command }
+import ./grid { Direction }
 import ./guests { Guests }
-import ./hotel { Hotel }
+import ./hotel { Event, Hotel, Report }
 import ./jobs { Board }
 import ./names { Name }
+import ./narration
 import ./picture
 import ./plan
 
@@ -27,11 +29,12 @@ pub fn State.check_out(edit self, name: Name) {
 // Carries out a guest's command, and returns the reply.
 pub fn State.run(edit self, edit tx: Tx, name: Name, command: Command) -> Text {
   match command {
+    :act(action) => @act(edit tx, name, action)
     :jobs => @list_jobs()
     :take_job(number) => @take_job(edit tx, name, number)
     :give_up => @give_up(name)
     :look => look(@hotel, name)
-    :who => @guests.names().join("\n")
+    :who => @list_guests()
     :say(speech) => {
       @guests.tell_others(edit tx, name, "{name} says: {speech}")
       "You say: {speech}"
@@ -41,11 +44,72 @@ pub fn State.run(edit self, edit tx: Tx, name: Name, command: Command) -> Text {
   }
 }
 
-fn look(seen: Hotel, name: Name) -> Text {
-  map = picture.draw(seen, name)
-  errand = seen.errands.get(name) else return "{map}\nYou're in the lobby. Type 'take' for a job."
-  suitcase = seen.floor.places[:suitcase(name)]
-  "{map}\n{errand.job}\nYou're at {seen.square_of(name)}. Your suitcase is at {suitcase}."
+fn State.act(edit self, edit tx: Tx, name: Name, action: Action) -> Text {
+  claim if action is :preview(_) { identical(self, old self) }
+
+  if @hotel.is_in_lobby(name) { return status(@hotel, name) }
+  match action {
+    :go(path) => {
+      report = @hotel.go(name, path)
+      @settle(edit tx, report.events, name)
+      recount(@hotel, report, name)
+    }
+    :preview(path) => @preview(name, path)
+    :drop => {
+      @hotel.set_towing(name, false)
+      "You let go of your suitcase. Type 'grab' to tow it again."
+    }
+    :grab => {
+      @hotel.set_towing(name, true)
+      "You'll tow your suitcase whenever it's within reach."
+    }
+  }
+}
+
+// Makes the real move on a copy of the hotel, so that the two can't disagree.
+fn State.preview(self, name: Name, path: [Direction]) -> Text {
+  var imagined = copy @hotel
+  report = imagined.go(name, path)
+  "If you did that now:\n{recount(imagined, report, name)}\nThat was a preview. Nothing has moved."
+}
+
+// Pays the tips, and tells each guest what has happened to them. The actor reads it in their reply.
+fn State.settle(edit self, edit tx: Tx, events: [Event], actor: Name) {
+  for event in events {
+    if event is :delivered(courier, job) { @guests.tip(courier, job.tip) }
+    if narration.concerns(event) is some(name) and name != actor {
+      @guests.tell(edit tx, name, narration.of_event(event, name))
+    }
+  }
+}
+
+// The story goes below the map, where it can't scroll out of sight.
+fn recount(seen: Hotel, report: Report, name: Name) -> Text {
+  ([picture.draw(seen, name)] + narration.of_report(report, name) + [status(seen, name)]).join("\n")
+}
+
+fn look(seen: Hotel, name: Name) -> Text { recount(seen, Report {}, name) }
+
+fn status(seen: Hotel, name: Name) -> Text {
+  errand = seen.errands.get(name) else return "You're in the lobby. Type 'jobs', or 'take' one."
+  (square, suitcase) = (seen.square_of(name), seen.floor.places[:suitcase(name)])
+  grip = match (seen.floor.is_within_reach(square, suitcase), errand.is_towing) {
+    (_, false) => "dropped"
+    (true, true) => "in tow"
+    (false, true) => "out of reach"
+  }
+
+  "{errand.job}\nYou're at {square}. Your suitcase is {grip} at {suitcase}."
+}
+
+// The best tipped come first.
+fn State.list_guests(self) -> Text {
+  lines = @guests.names().sorted_by(name => -@guests.tips(name)).map(name => {
+    place = if @hotel.is_in_lobby(name) { "in the lobby" } else { "at {@hotel.square_of(name)}" }
+    "{name} is {place}, with ${@guests.tips(name)} in tips."
+  })
+
+  lines.join("\n")
 }
 
 fn State.list_jobs(self) -> Text { @board.jobs.map(job => "{job}").join("\n") }

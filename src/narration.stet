@@ -1,0 +1,70 @@
+// Puts what happened into words, for one reader.
+import ./floor { Jam, Thing }
+import ./hotel { Event, Report, Stop }
+import ./names { Name }
+
+pub fn of_report(report: Report, reader: Name) -> List<Text> {
+  var lines = report.events.map(event => of_event(event, reader))
+  if report.stop is some(stop) { lines.push(of_stop(stop, reader)) }
+  lines
+}
+
+pub fn of_event(event: Event, reader: Name) -> Text {
+  match event {
+    :pushed(door, spin, []) => "Door {door} turns {spin}."
+    :pushed(door, spin, linked) =>
+      "Door {door} turns {spin}, and its gears turn {linked.map(pivot => "{pivot}").join(", ")}."
+    :carried(pusher, thing, to) => {
+      cause = if pusher == reader { "Your push" } else { "{pusher}'s push" }
+      "{cause} carries {of_thing(thing, reader)} to {to}."
+    }
+    :delivered(name, job) => {
+      courier = of_guest(name, reader)
+      "Delivered! Room {job.room.number} sends {courier} back to the lobby with a ${job.tip} tip."
+    }
+  }
+}
+
+// Returns the guest who has to hear of the event, even if it wasn't their doing.
+pub fn concerns(event: Event) -> Name? {
+  match event {
+    :carried(_, :guest(name) | :suitcase(name), _) | :delivered(name, _) => name
+    :carried(_, :trunk(_), _) | :pushed(_, _, _) => none
+  }
+}
+
+fn of_stop(stop: Stop, reader: Name) -> Text {
+  match stop {
+    :outside_wall => "That's the outside wall, which is the only one that doesn't turn."
+    :occupied(thing) => "You bump into {of_thing(thing, reader)}."
+    :jammed(jam) => "Jammed! {of_jam(jam, reader)}"
+    :motor_driven(door) => "Door {door} only turns by its motor."
+    :too_heavy(door) => "Door {door} is too heavy for one guest."
+  }
+}
+
+fn of_jam(jam: Jam, reader: Name) -> Text {
+  match jam {
+    :trunk(door, square) => "Door {door} can't shift the trunk at {square}."
+    :collision(door, swept, against, square) => {
+      obstacle = "{of_thing(against, reader)} at {square}"
+      "Door {door} would sweep {of_thing(swept, reader)} into {obstacle}."
+    }
+  }
+}
+
+fn of_thing(thing: Thing, reader: Name) -> Text {
+  match thing {
+    :guest(name) => of_guest(name, reader)
+    :suitcase(name) => "{whose(name, reader)} suitcase"
+    :trunk(_) => "a trunk"
+  }
+}
+
+fn of_guest(name: Name, reader: Name) -> Text {
+  if name == reader { "you" } else { name }
+}
+
+fn whose(name: Name, reader: Name) -> Text {
+  if name == reader { "your" } else { "{name}'s" }
+}
