@@ -13,7 +13,14 @@ pub type Command =
   | quit
 
 // These are only for a guest who is out on a job.
-pub type Action = go(List<Direction>) | preview(List<Direction>) | drop | grab
+pub type Action =
+  | go(List<Direction>)
+  | preview(List<Direction>)
+  | drop
+  | grab
+  | wedge(Direction)
+  | unwedge
+  | kick(Direction)
 
 pub const help = """
   jobs           read the lobby's board
@@ -21,6 +28,9 @@ pub const help = """
   n, e, s, w     take a step, or several, as in 'nnew'. A step into a wing pushes its door
   preview STEPS  see what those steps would do, as in 'preview nne' or 'p nne'
   drop, grab     stop towing your suitcase, or start again
+  wedge SIDE     put your wedge under the door on that side, as in 'wedge n'
+  unwedge        take your wedge back, from anywhere
+  kick SIDE      knock anyone's wedge out of the door on that side
   give up        drop your job and return to the lobby, from anywhere
   look           draw the map, as an empty line does
   who            list the guests
@@ -50,10 +60,18 @@ pub fn parse(line: Str) -> Command? {
     ["quit"] => :quit
     ["drop"] => :act(:drop)
     ["grab"] => :act(:grab)
+    ["wedge", side] => :act(:wedge(try parse_side(side)))
+    ["unwedge"] => :act(:unwedge)
+    ["kick", side] => :act(:kick(try parse_side(side)))
     ["preview" | "p", _, ..] => :act(:preview(try parse_path(words[1..])))
     ["go" | "push", _, ..] => :act(:go(try parse_path(words[1..])))
     else => :act(:go(try parse_path(words)))
   }
+}
+
+fn parse_side(word: Str) -> Direction? {
+  [direction] = (try parse_path([word])) else return none
+  direction
 }
 
 // Each word is a direction, or a run of their initials.

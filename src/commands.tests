@@ -11,3 +11,5 @@ expect parse(each("nne", "N n east", "go nn e", "push north ne"))
 
 expect parse(each("preview sw", "p south west")) == :act(:preview([:south, :west]))
 expect parse(each("nnx", "go", "preview", "p up")) is none
+expect parse(each("wedge n", "wedge north")) == :act(:wedge(:north))
+expect parse(each("wedge", "wedge ne", "kick bo")) is none

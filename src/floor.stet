@@ -12,6 +12,7 @@ pub type Thing = guest(Name) | suitcase(Name) | trunk(Int)
 pub type Floor {
   pub readonly doors: Map<Pivot, Door>,
   pub readonly places: Map<Thing, Square> = Map(),
+  pub readonly wedges: Map<Pivot, Name> = Map(),  // who owns the wedge under each door
 }
   // No two things are ever on one square.
   claim every thing, square in @places {
@@ -71,9 +72,20 @@ pub fn Floor.leave(edit self, name: Name) {
       }
   }
 
+  claim every _, owner in @wedges { owner != name }
+
   @places.swap_remove(:guest(name))
   @places.swap_remove(:suitcase(name))
+  @unwedge(name)
 }
+
+// A guest has one wedge, so it comes out of any other door.
+pub fn Floor.wedge(edit self, name: Name, door: Pivot) {
+  @unwedge(name)
+  @wedges[door] = name
+}
+
+pub fn Floor.unwedge(edit self, name: Name) { @wedges.retain((_, owner) => owner != name) }
 
 // Returns that side of the square, if a wing is closing it.
 pub fn Floor.wing(self, square: Square, direction: Direction) -> Side? {

@@ -1,6 +1,6 @@
 // The rules of play for guests who are out on a job. Anyone else is in the lobby, which is off the
 // floor and has room for everybody.
-part moves
+part moves, wedging
 
 import ./floor { Floor, Jam, Thing, Turn }
 import ./grid { Direction, Pivot, Side, Spin, Square }
@@ -47,6 +47,7 @@ pub fn Hotel.return_to_lobby(edit self, name: Name) {
   claim never panics
   claim @is_in_lobby(name)
   claim not @floor.places.has(:guest(name)) and not @floor.places.has(:suitcase(name))
+  claim every _, owner in @floor.wedges { owner != name }
 
   @floor.leave(name)
   @errands.swap_remove(name)

@@ -90,3 +90,27 @@ test "a stranger's push can finish a delivery" {
     """)
   expect hotel.go("Ann", [:east]).events.last() == :delivered("Bo", job)
 }
+
+test "a wedge holds the whole group until it's moved, taken back, kicked out or its owner leaves" {
+  var hotel = staged("""
+    +--------------------
+    | A | .   .   .
+    |   1       1
+    | a   .   .   B   b
+    |               o
+    """)
+  expect hotel.wedge("Bo", :north) == second_door
+  expect hotel.go("Ann", [:east]) == Report { stop: :jammed(:wedge(second_door, "Bo")) }
+  expect hotel.wedge("Bo", :west) fails :already_wedged(_, "Bo")
+  expect hotel.wedge("Ann", :north) fails :no_door
+  expect hotel.kick("Ann", :east) fails :not_wedged(_)
+
+  match each(0..4) {
+    0 => _ = hotel.wedge("Bo", :south)
+    1 => hotel.unwedge("Bo")
+    2 => _ = hotel.kick("Bo", :north)
+    else => hotel.return_to_lobby("Bo")
+  }
+
+  expect hotel.go("Ann", [:east]).stop is none
+}

@@ -132,3 +132,30 @@ test "a preview shows the move without making it, or troubling anyone" {
       == "If you did that now:\n{send("Ann", "nw")}\nThat was a preview. Nothing has moved."
   })
 }
+
+test "a jam names the wedge's owner, who hears when it's kicked out" {
+  with_server(() => {
+    start_jobs(["Ann", "Bo"])
+    _ = send("Bo", "ne")
+    expect send("Bo", "wedge e") == "Door f6:g7 is held by your wedge."
+    expect send("Ann", "nw").contains("Jammed! Door f6:g7 is held by Bo's wedge.")
+    expect send("Ann", "look").count("X") == 1
+    expect send("Ann", "kick w") == "You kick Bo's wedge out of door f6:g7."
+    expect receive("Bo") == "* Ann kicks your wedge out of door f6:g7."
+
+    expect send("Ann", "w").contains("Your push carries Bo to f6.")
+    expect receive("Bo") == "* Ann's push carries you to f6."
+  })
+}
+
+test "a dropped connection leaves nothing on the floor" {
+  with_server(() => {
+    check_in("Bo")
+    start_jobs(["Ann"])
+    _ = send("Ann", "wedge n")
+    expect ["Ann", "[A]", "X"].all(mark => send("Bo", "look").contains(mark))
+    close("Ann")
+    wait(1s)
+    expect not ["Ann", "[A]", "X"].any(mark => send("Bo", "look").contains(mark))
+  })
+}

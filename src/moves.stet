@@ -4,6 +4,7 @@ part of hotel
 pub type Event =
   | pushed(door: Pivot, spin: Spin, linked: List<Pivot>)
   | carried(pusher: Name, thing: Thing, to: Square)
+  | kicked(kicker: Name, owner: Name, door: Pivot)
   | delivered(name: Name, job: Job)
 
 // Why a step wasn't taken.

@@ -1,6 +1,7 @@
 // Puts what happened into words, for one reader.
 import ./floor { Jam, Thing }
-import ./hotel { Event, Report, Stop }
+import ./grid { Pivot }
+import ./hotel { Event, Report, Stop, WedgeRefusal }
 import ./names { Name }
 
 pub fn of_report(report: Report, reader: Name) -> List<Text> {
@@ -18,6 +19,10 @@ pub fn of_event(event: Event, reader: Name) -> Text {
       cause = if pusher == reader { "Your push" } else { "{pusher}'s push" }
       "{cause} carries {of_thing(thing, reader)} to {to}."
     }
+    :kicked(kicker, owner, door) => {
+      subject = if kicker == reader { "You kick" } else { "{kicker} kicks" }
+      "{subject} {whose(owner, reader)} wedge out of door {door}."
+    }
     :delivered(name, job) => {
       courier = of_guest(name, reader)
       "Delivered! Room {job.room.number} sends {courier} back to the lobby with a ${job.tip} tip."
@@ -28,7 +33,8 @@ pub fn of_event(event: Event, reader: Name) -> Text {
 // Returns the guest who has to hear of the event, even if it wasn't their doing.
 pub fn concerns(event: Event) -> Name? {
   match event {
-    :carried(_, :guest(name) | :suitcase(name), _) | :delivered(name, _) => name
+    :carried(_, :guest(name) | :suitcase(name), _) | :kicked(_, name, _) | :delivered(name, _) =>
+      name
     :carried(_, :trunk(_), _) | :pushed(_, _, _) => none
   }
 }
@@ -45,11 +51,24 @@ fn of_stop(stop: Stop, reader: Name) -> Text {
 
 fn of_jam(jam: Jam, reader: Name) -> Text {
   match jam {
+    :wedge(door, owner) => of_wedge(door, owner, reader)
     :trunk(door, square) => "Door {door} can't shift the trunk at {square}."
     :collision(door, swept, against, square) => {
       obstacle = "{of_thing(against, reader)} at {square}"
       "Door {door} would sweep {of_thing(swept, reader)} into {obstacle}."
     }
+  }
+}
+
+pub fn of_wedge(door: Pivot, owner: Name, reader: Name) -> Text {
+  "Door {door} is held by {whose(owner, reader)} wedge."
+}
+
+pub fn of_wedge_refusal(refusal: WedgeRefusal, reader: Name) -> Text {
+  match refusal {
+    :no_door => "No door reaches that side of your square."
+    :already_wedged(door, owner) => "There's no need. {of_wedge(door, owner, reader)}"
+    :not_wedged(door) => "Door {door} isn't wedged."
   }
 }
 

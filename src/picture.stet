@@ -8,7 +8,7 @@ import ./plan
 pub const legend = """
    @  you        [@] your suitcase   <*> your room    101 another room
   Ann a guest    [A] her suitcase    ### a trunk      --- and | are wings
-   o  a door     1-9 geared doors     H  heavy doors   M  a motor
+   o  a door     1-9 geared doors     H  heavy doors   M  a motor    X  a wedge
   """
 
 pub fn draw(shown: Hotel, viewer: Name) -> Text {
@@ -43,7 +43,7 @@ fn corner(maze: Floor, square: Square) -> Char {
   if square.x == 0 { return '|' }
   pivot = grid.pivot_at(square.x, square.y) else return ' '
   door = maze.doors.get(pivot) else return ' '
-  door.group.mark
+  if maze.wedges.has(pivot) { 'X' } else { door.group.mark }
 }
 
 fn west_side(maze: Floor, square: Square) -> Str {

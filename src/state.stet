@@ -63,6 +63,25 @@ fn State.act(edit self, edit tx: Tx, name: Name, action: Action) -> Text {
       @hotel.set_towing(name, true)
       "You'll tow your suitcase whenever it's within reach."
     }
+    :wedge(direction) => {
+      door = @hotel.wedge(name, direction) catch why {
+        return narration.of_wedge_refusal(why, name)
+      }
+
+      narration.of_wedge(door, name, name)
+    }
+    :unwedge => {
+      @hotel.unwedge(name)
+      "Your wedge is in your pocket."
+    }
+    :kick(direction) => {
+      event = @hotel.kick(name, direction) catch why {
+        return narration.of_wedge_refusal(why, name)
+      }
+
+      @settle(edit tx, [event], name)
+      narration.of_event(event, name)
+    }
   }
 }
 

@@ -6,6 +6,7 @@ part of floor
 pub data Turn { group: Group, spin: Spin, pushers: List<Square> = [] }
 
 pub type Jam =
+  | wedge(door: Pivot, owner: Name)
   | trunk(door: Pivot, square: Square)  // A trunk is too heavy for a wing to sweep.
   | collision(door: Pivot, swept: Thing, against: Thing, square: Square)
 
@@ -33,10 +34,20 @@ pub fn Floor.ride(self, turn: Turn, from: Square) -> Ride? {
 pub fn Floor.jam(self, turn: Turn) -> Jam? {
   claim if result is some(jam) { @is_real(turn, jam) }
   claim if result is none {
+    every jam: Jam { not @is_real(turn, jam) }
+  }
+
+  claim if result is none {
     every _, from in @places {
       every _, square in @places {
         if @ride(turn, from) is some(ride) and ride.to == square { @ride(turn, square) is not none }
       }
+    }
+  }
+
+  for pivot, door in @doors {
+    if door.group == turn.group and @wedges.get(pivot) is some(owner) {
+      return :wedge(pivot, owner)
     }
   }
 
@@ -55,6 +66,11 @@ pub fn Floor.turn(edit self, turn: Turn) fails Jam {
   // A jam changes nothing, and the cause that it names is really there.
   claim if fails { identical(self, old self) }
   claim if fails Jam(jam) { (old self).is_real(turn, jam) }
+
+  // No cause of a jam is overlooked.
+  claim if succeeds {
+    every jam: Jam { not (old self).is_real(turn, jam) }
+  }
 
   // Every door of the group turns, and no other.
   claim if succeeds {
@@ -110,6 +126,7 @@ pub spec fn Floor.keeps_clear_of_wings(self, turn: Turn, from: Square, to: Squar
 
 pub spec fn Floor.is_real(self, turn: Turn, jam: Jam) -> Bool {
   match jam {
+    :wedge(pivot, owner) => @wedges.get(pivot) == owner and @doors.get(pivot)?.group == turn.group
     :trunk(pivot, square) => {
       (any thing, place in @places { thing is :trunk(_) and place == square })
         and @doors.get(pivot) is some(door)
