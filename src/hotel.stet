@@ -2,12 +2,17 @@
 // floor and has room for everybody.
 part moves, wedging
 
+import ./doors { Group }
 import ./floor { Floor, Jam, Thing, Turn }
 import ./grid { Direction, Pivot, Side, Spin, Square }
 import ./jobs { Job }
 import ./names { Name }
 
-pub data Errand { job: Job, is_towing: Bool = true }
+pub data Errand {
+  job: Job,
+  is_towing: Bool = true,
+  lean: Side? = none,  // the wing of a heavy door that they're pushing, while they wait for help
+}
 
 pub type Hotel { pub readonly floor: Floor, pub readonly errands: Map<Name, Errand> = Map() }
 

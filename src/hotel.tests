@@ -114,3 +114,48 @@ test "a wedge holds the whole group until it's moved, taken back, kicked out or 
 
   expect hotel.go("Ann", [:east]).stop is none
 }
+
+const heavy_doors = """
+  +----------------
+  | A | .   . | B
+  |   H       H---
+  | a   .   b   .
+  """
+
+test "two guests turn the heavy doors by shoving with the gears, even at different doors" {
+  var hotel = staged(heavy_doors)
+  for _ in 0..2 {
+    expect hotel.go("Ann", [:east]) == Report { stop: :too_heavy(first_door, none) }
+  }
+
+  expect hotel.go("Bo", [:west]).stop is none
+  expect where_are(hotel.floor, [ann, bo]) == "b1 c1"
+  expect hotel.errands.all((_, errand) => errand.lean is none)
+}
+
+test "a shove against the gears doesn't help" {
+  var hotel = staged(heavy_doors)
+  _ = hotel.go("Ann", [:east])
+  expect hotel.go("Bo", [:south]) == Report { stop: :too_heavy(second_door, "Ann") }
+}
+
+test "a guest who has left the door doesn't help" {
+  var hotel = staged(heavy_doors)
+  _ = hotel.go("Ann", [:east])
+  if each(true, false) { _ = hotel.go("Ann", [:south]) } else { hotel.return_to_lobby("Ann") }
+  expect hotel.go("Bo", [:west]) == Report { stop: :too_heavy(second_door, none) }
+}
+
+test "a guest who is swept away stops leaning" {
+  var hotel = staged("""
+    +------------
+    | a   .   b
+    |   H
+    | . | A | B
+    |       o
+    """)
+  _ = hotel.go("Ann", [:west])
+  expect hotel.errands["Ann"].lean is not none
+  _ = hotel.go("Bo", [:west])
+  expect where_are(hotel.floor, [ann]) == "b3" and hotel.errands["Ann"].lean is none
+}

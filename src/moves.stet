@@ -13,7 +13,7 @@ pub type Stop =
   | occupied(Thing)
   | jammed(Jam)
   | motor_driven(Pivot)
-  | too_heavy(Pivot)
+  | too_heavy(door: Pivot, opponent: Name?)
 
 pub data Report { events: List<Event> = [], stop: Stop? = none }
 
@@ -34,6 +34,7 @@ pub fn Hotel.go(edit self, name: Name, path: [Direction]) -> Report {
 fn Hotel.step(edit self, name: Name, direction: Direction) -> List<Event> fails Stop {
   claim if fails { identical(@floor, old @floor) }
 
+  @errands[name].lean = none
   @floor.walk(name, direction, @errands[name].is_towing) catch obstacle {
     match obstacle {
       :outside_wall => fail Stop.outside_wall
@@ -50,16 +51,34 @@ fn Hotel.push(edit self, name: Name, side: Side) -> List<Event> fails Stop {
   claim if fails { identical(@floor, old @floor) }
 
   door = @floor.doors[side.pivot]
-  turn = Turn { group: door.group, spin: door.geared(side.spin), pushers: [@square_of(name)] }
-  match door.group.drive {
-    :hand => {}
+  spin = door.geared(side.spin)
+  pushers: List<Name> = match door.group.drive {
+    :hand => [name]
     :motor => fail Stop.motor_driven(side.pivot)
-    :heavy => fail Stop.too_heavy(side.pivot)
+    :heavy => {
+      @errands[name].lean = side
+      team = @leaning(door.group, spin)
+      if team.size < 2 {
+        fail Stop.too_heavy(side.pivot, @leaning(door.group, grid.opposite(spin)).first())
+      }
+
+      team
+    }
   }
 
+  turn = Turn { group: door.group, spin, pushers: pushers.map(pusher => @square_of(pusher)) }
   rides = @turn(turn, name) catch jam { fail Stop.jammed(jam) }
   linked = @floor.pivots_of(turn.group).filter(pivot => pivot != side.pivot)
   [Event.pushed(side.pivot, side.spin, linked)] + rides
+}
+
+// Returns the guests who are trying to turn the group that way, at any of its doors.
+fn Hotel.leaning(self, group: Group, spin: Spin) -> List<Name> {
+  @errands.filter_map((name, errand) => {
+    side = try errand.lean
+    door = @floor.doors[side.pivot]
+    if door.group == group and door.geared(side.spin) == spin { name } else { none }
+  })
 }
 
 fn Hotel.turn(edit self, turn: Turn, pusher: Name) -> List<Event> fails Jam {
@@ -68,6 +87,15 @@ fn Hotel.turn(edit self, turn: Turn, pusher: Name) -> List<Event> fails Jam {
   before = @floor.places
   @floor.turn(turn)
   moved = @floor.places.filter((thing, square) => square != before[thing])
+
+  // A guest stops leaning when they, or their wing, are taken away.
+  for name, edit errand in @errands {
+    side = errand.lean else continue
+    if moved.has(:guest(name)) or @floor.doors[side.pivot].group == turn.group {
+      errand.lean = none
+    }
+  }
+
   moved.map((thing, square) => Event.carried(pusher, thing, square))
 }
 

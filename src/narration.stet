@@ -1,7 +1,7 @@
 // Puts what happened into words, for one reader.
 import ./floor { Jam, Thing }
 import ./grid { Pivot }
-import ./hotel { Event, Report, Stop, WedgeRefusal }
+import ./hotel { Event, Hotel, Report, Stop, WedgeRefusal }
 import ./names { Name }
 
 pub fn of_report(report: Report, reader: Name) -> List<Text> {
@@ -45,7 +45,10 @@ fn of_stop(stop: Stop, reader: Name) -> Text {
     :occupied(thing) => "You bump into {of_thing(thing, reader)}."
     :jammed(jam) => "Jammed! {of_jam(jam, reader)}"
     :motor_driven(door) => "Door {door} only turns by its motor."
-    :too_heavy(door) => "Door {door} is too heavy for one guest."
+    :too_heavy(door, none) =>
+      "Door {door} is too heavy for one. Get someone to shove an H door too."
+    :too_heavy(door, some(name)) =>
+      "Door {door} is too heavy for one, and {name} is shoving against you."
   }
 }
 
@@ -58,6 +61,13 @@ fn of_jam(jam: Jam, reader: Name) -> Text {
       "Door {door} would sweep {of_thing(swept, reader)} into {obstacle}."
     }
   }
+}
+
+// This follows the guest's name, or "You're".
+pub fn whereabouts(seen: Hotel, name: Name) -> Text {
+  errand = seen.errands.get(name) else return "in the lobby"
+  side = errand.lean else return "at {seen.square_of(name)}"
+  "at {seen.square_of(name)}, leaning {side.spin} on door {side.pivot}"
 }
 
 pub fn of_wedge(door: Pivot, owner: Name, reader: Name) -> Text {

@@ -118,14 +118,13 @@ fn status(seen: Hotel, name: Name) -> Text {
     (false, true) => "out of reach"
   }
 
-  "{errand.job}\nYou're at {square}. Your suitcase is {grip} at {suitcase}."
+  "{errand.job}\nYou're {narration.whereabouts(seen, name)}. Your suitcase is {grip} at {suitcase}."
 }
 
 // The best tipped come first.
 fn State.list_guests(self) -> Text {
   lines = @guests.names().sorted_by(name => -@guests.tips(name)).map(name => {
-    place = if @hotel.is_in_lobby(name) { "in the lobby" } else { "at {@hotel.square_of(name)}" }
-    "{name} is {place}, with ${@guests.tips(name)} in tips."
+    "{name} is {narration.whereabouts(@hotel, name)}, with ${@guests.tips(name)} in tips."
   })
 
   lines.join("\n")
