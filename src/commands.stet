@@ -7,6 +7,7 @@ pub type Command =
   | take_job(Int?)
   | give_up
   | look
+  | doors
   | who
   | say(Text)
   | help
@@ -33,7 +34,8 @@ pub const help = """
   kick SIDE      knock anyone's wedge out of the door on that side
   give up        drop your job and return to the lobby, from anywhere
   look           draw the map, as an empty line does
-  who            list the guests
+  doors          list the gears and the motors
+  who            list the guests and their tips
   say WORDS      speak to everyone
   help, quit
   """
@@ -55,6 +57,7 @@ pub fn parse(line: Str) -> Command? {
     ["take", number] => :take_job(try number.to_int())
     ["give", "up"] | ["giveup" | "lobby"] => :give_up
     [] | ["look" | "l" | "map"] => :look
+    ["doors"] => :doors
     ["who"] => :who
     ["help" | "?"] => :help
     ["quit"] => :quit

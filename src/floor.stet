@@ -38,6 +38,8 @@ pub fn Floor.new(drawing: Str) -> Floor {
   floor
 }
 
+pub fn Floor.groups(self) -> List<Group> { Set.of(@doors.map((_, door) => door.group)).keys() }
+
 pub fn Floor.pivots_of(self, group: Group) -> List<Pivot> {
   @doors.filter((_, door) => door.group == group).keys()
 }

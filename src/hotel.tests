@@ -159,3 +159,14 @@ test "a guest who is swept away stops leaning" {
   _ = hotel.go("Bo", [:west])
   expect where_are(hotel.floor, [ann]) == "b3" and hotel.errands["Ann"].lean is none
 }
+
+test "a motor can finish a delivery, even while another is jammed" {
+  var hotel = staged("""
+    +------------------------
+    | . |###  .   a   .   A
+    |   M               M---
+    """)
+  jammed = hotel.floor.doors[first_door]
+  expect hotel.run_motors() == [:carried(none, ann, job.room.mat), :delivered("Ann", job)]
+  expect hotel.floor.doors[first_door] == jammed
+}

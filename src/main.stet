@@ -5,6 +5,7 @@ import cli
 import net
 import tasks
 import server/listener
+import ./clockwork
 import ./state { Shared }
 import ./talk
 
@@ -23,6 +24,7 @@ fn main() {
       port => Console.line("listening on {address.line_with_port(port)}"),
       connection => talk.handle_connection(edit connection),
       talk.send_goodbye,
+      background: clockwork.run,
     )
     if not has_listened { tasks.quit(1) }
   }

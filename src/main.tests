@@ -159,3 +159,30 @@ test "a dropped connection leaves nothing on the floor" {
     expect not ["Ann", "[A]", "X"].any(mark => send("Bo", "look").contains(mark))
   })
 }
+
+test "a motor carries a guest every five seconds, unless it's wedged" {
+  with_server(() => {
+    start_jobs(["Ann"])
+    expect send("Ann", "nn").contains("You're at g6.")
+    wait(5s)
+    expect receive("Ann") == "* A motor carries you to g5."
+
+    _ = send("Ann", "wedge e")
+    wait(10s)
+    expect receive("Ann") == ""
+    expect send("Ann", "doors").contains("Jammed! Door g5:h6 is held by your wedge.")
+
+    _ = send("Ann", "unwedge")
+    wait(5s)
+    expect receive("Ann") == "* A motor carries you to h5."
+  })
+}
+
+test "the lobby posts jobs even when nobody takes one" {
+  with_server(() => {
+    check_in("Ann")
+    wait(2m)
+    expect receive("Ann").starts_with("* New on the board! Job 6:")
+    expect send("Ann", "take 1").starts_with("That job isn't on the board.")
+  })
+}

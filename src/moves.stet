@@ -1,9 +1,9 @@
-// Walking, pushing and delivering.
+// Steps, pushes, motors and deliveries.
 part of hotel
 
 pub type Event =
   | pushed(door: Pivot, spin: Spin, linked: List<Pivot>)
-  | carried(pusher: Name, thing: Thing, to: Square)
+  | carried(pusher: Name?, thing: Thing, to: Square)  // With no pusher, a motor did it.
   | kicked(kicker: Name, owner: Name, door: Pivot)
   | delivered(name: Name, job: Job)
 
@@ -81,7 +81,21 @@ fn Hotel.leaning(self, group: Group, spin: Spin) -> List<Name> {
   })
 }
 
-fn Hotel.turn(edit self, turn: Turn, pusher: Name) -> List<Event> fails Jam {
+// Gives each motor a quarter turn. One that's jammed tries again next time, and `doors` says why.
+pub fn Hotel.run_motors(edit self) -> List<Event> {
+  var events = List<Event>()
+  for group in @floor.groups().filter(group => group.drive is :motor) {
+    rides = @turn(motor_turn(group), none) catch Jam(_) { continue }
+    events.append(rides)
+    events.append(@deliver())
+  }
+
+  events
+}
+
+pub fn motor_turn(group: Group) -> Turn { Turn { group, spin: :clockwise } }
+
+fn Hotel.turn(edit self, turn: Turn, pusher: Name?) -> List<Event> fails Jam {
   claim if fails { identical(self, old self) }
 
   before = @floor.places

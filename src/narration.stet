@@ -1,5 +1,5 @@
 // Puts what happened into words, for one reader.
-import ./floor { Jam, Thing }
+import ./floor { Floor, Jam, Thing }
 import ./grid { Pivot }
 import ./hotel { Event, Hotel, Report, Stop, WedgeRefusal }
 import ./names { Name }
@@ -16,7 +16,12 @@ pub fn of_event(event: Event, reader: Name) -> Text {
     :pushed(door, spin, linked) =>
       "Door {door} turns {spin}, and its gears turn {linked.map(pivot => "{pivot}").join(", ")}."
     :carried(pusher, thing, to) => {
-      cause = if pusher == reader { "Your push" } else { "{pusher}'s push" }
+      cause: Text = match pusher {
+        none => "A motor"
+        some(name) if name == reader => "Your push"
+        some(name) => "{name}'s push"
+      }
+
       "{cause} carries {of_thing(thing, reader)} to {to}."
     }
     :kicked(kicker, owner, door) => {
@@ -61,6 +66,28 @@ fn of_jam(jam: Jam, reader: Name) -> Text {
       "Door {door} would sweep {of_thing(swept, reader)} into {obstacle}."
     }
   }
+}
+
+// Describes each group of geared doors, and each motor.
+pub fn of_machinery(seen: Floor, reader: Name) -> Text {
+  var lines = List<Text>()
+  for group in seen.groups().sorted_by(group => Int(group.mark)) {
+    pivots = seen.pivots_of(group)
+    spins = pivots.map(pivot => "{pivot} {seen.doors[pivot].geared(:clockwise)}").join(", ")
+    match group.drive {
+      :hand if pivots.size == 1 => {}
+      :hand => lines.push("{group.mark}  {spins}")
+      :heavy => lines.push("{group.mark}  {spins} (takes two)")
+      :motor => {
+        lines.push("{group.mark}  {spins}, by motor")
+        if seen.jam(hotel.motor_turn(group)) is some(jam) {
+          lines.push("   Jammed! {of_jam(jam, reader)}")
+        }
+      }
+    }
+  }
+
+  "The doors on a line turn together. A push can also turn them all in reverse.\n{lines.join("\n")}"
 }
 
 // This follows the guest's name, or "You're".

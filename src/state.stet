@@ -34,6 +34,7 @@ pub fn State.run(edit self, edit tx: Tx, name: Name, command: Command) -> Text {
     :take_job(number) => @take_job(edit tx, name, number)
     :give_up => @give_up(name)
     :look => look(@hotel, name)
+    :doors => narration.of_machinery(@hotel.floor, name)
     :who => @list_guests()
     :say(speech) => {
       @guests.tell_others(edit tx, name, "{name} says: {speech}")
@@ -92,8 +93,10 @@ fn State.preview(self, name: Name, path: [Direction]) -> Text {
   "If you did that now:\n{recount(imagined, report, name)}\nThat was a preview. Nothing has moved."
 }
 
+pub fn State.run_motors(edit self, edit tx: Tx) { @settle(edit tx, @hotel.run_motors(), none) }
+
 // Pays the tips, and tells each guest what has happened to them. The actor reads it in their reply.
-fn State.settle(edit self, edit tx: Tx, events: [Event], actor: Name) {
+fn State.settle(edit self, edit tx: Tx, events: [Event], actor: Name?) {
   for event in events {
     if event is :delivered(courier, job) { @guests.tip(courier, job.tip) }
     if narration.concerns(event) is some(name) and name != actor {
@@ -146,6 +149,8 @@ fn State.take_job(edit self, edit tx: Tx, name: Name, number: Int?) -> Text {
   @replace_job(edit tx, position)
   look(@hotel, name)
 }
+
+pub fn State.replace_oldest_job(edit self, edit tx: Tx) { @replace_job(edit tx, 0) }
 
 fn State.replace_job(edit self, edit tx: Tx, position: Size) {
   job = @board.replace(position)
