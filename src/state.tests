@@ -1,0 +1,131 @@
+// Whole games on the real plan.
+import random { Rng }
+import ./grid { Square }
+
+fn opening_day(seed: Int, arrivals: [Name]) -> State {
+  var state = State { hotel: Hotel(plan.drawing), board: Board(seed) }
+  for name in arrivals { expect state.guests.check_in(name) }
+  state
+}
+
+fn State.obey(edit self, name: Name, command: Command) -> Text {
+  var tx = Tx.for_test()
+  @run(edit tx, name, command)
+}
+
+fn State.preview_and_go(edit self, name: Name, path: [Direction]) -> Text {
+  preview = @obey(name, :act(:preview(path)))
+  reply = @obey(name, :act(:go(path)))
+  expect preview == "If you did that now:\n{reply}\nThat was a preview. Nothing has moved."
+  reply
+}
+
+fn random_command(edit rng: Rng) -> Command {
+  path = List.filled_by(1 + rng.below(4), _ => Direction.all[rng.below(4)])
+  match rng.below(40) {
+    0 => :give_up
+    1 => :act(:drop)
+    2 | 3 => :act(:grab)
+    4 | 5 => :act(:wedge(path[0]))
+    6 | 7 => :act(:unwedge)
+    8 | 9 => :act(:kick(path[0]))
+    10..=14 => :take_job(none)
+    15..=19 => :act(:go([:north]))
+    else => :act(:go(path))
+  }
+}
+
+fn expect_tidy(seen: Hotel, name: Name) {
+  errand = seen.errands.get(name)
+  is_out = errand is not none
+  expect seen.floor.places.has(:guest(name)) == is_out
+  expect seen.floor.places.has(:suitcase(name)) == is_out
+  expect seen.floor.wedges.count((_, owner) => owner == name) <= if is_out { 1 } else { 0 }
+  if errand?.lean is some(side) {
+    expect Direction.all.any(direction => seen.floor.wing(seen.square_of(name), direction) == side)
+  }
+}
+
+test "in a milling crowd, previews come true and everyone can give up" {
+  crowd: List<Name> = ["Ann", "Bo", "Cy", "Di", "Ed", "Flo", "Gus", "Hal", "Ivy", "Jo"]
+  seed = each(0..4)
+  var state = opening_day(seed, crowd), rng = random.new(seed), tx = Tx.for_test(), jams = 0
+  for _ in 0..60 {
+    for name in crowd {
+      command = random_command(edit rng)
+      reply = match command {
+        :act(:go(path)) if not state.hotel.is_in_lobby(name) => state.preview_and_go(name, path)
+        else => state.obey(name, command)
+      }
+
+      if reply.contains("Jammed!") { jams += 1 }
+      for guest in crowd { expect_tidy(state.hotel, guest) }
+    }
+
+    state.run_motors(edit tx)
+  }
+
+  expect jams > 0
+  for name in crowd { _ = state.obey(name, :give_up) }
+  expect state.hotel.floor.places.all((thing, _) => thing is :trunk(_))
+}
+
+data Route { hotel: Hotel, actions: List<Action>, estimate: Int }
+
+fn is_more_promising(a: Route, b: Route) -> Bool { a.estimate < b.estimate }
+
+fn surroundings(seen: Hotel, square: Square) -> (Square, List<Bool>) {
+  (square, Direction.all.map(direction => seen.floor.wing(square, direction) is none))
+}
+
+// Searches for a way to deliver Ann's suitcase, with no help from other guests or the motors.
+fn find_route(start: Hotel) -> List<Action>? {
+  mat = start.errands["Ann"].job.room.mat
+  var routes = Heap<Route>(), tried = Set<List<(Square, List<Bool>)>>()
+  routes.push(Route { hotel: start, actions: [], estimate: 0 }, is_more_promising)
+  loop {
+    route = try routes.pop(is_more_promising)
+    for is_towing in [true, false] {
+      for direction in Direction.all {
+        var next = route.hotel
+        next.set_towing("Ann", is_towing)
+        if next.go("Ann", [direction]).stop is not none { continue }
+
+        grip: Action = if is_towing { :grab } else { :drop }
+        actions = route.actions + [grip, :go([direction])]
+        if next.is_in_lobby("Ann") { return actions }
+
+        (guest, suitcase) = (next.square_of("Ann"), next.floor.places[:suitcase("Ann")])
+        if tried.add([surroundings(next, guest), surroundings(next, suitcase)]) {
+          estimate = actions.size + 4 * (suitcase.distance(mat) + guest.distance(suitcase))
+          routes.push(Route { hotel: next, actions, estimate }, is_more_promising)
+        }
+      }
+    }
+  }
+}
+
+test "a lone guest can deliver job after job, to every room, and is tipped once for each" {
+  set_time_limit(120s)
+  var state = opening_day(1, ["Ann", "Bo"]), tx = Tx.for_test(), earned = 0, rooms = Set<Int>()
+  while rooms.size < plan.rooms.size {
+    job = state.board.jobs[0]
+    _ = state.obey("Ann", :take_job(job.number))
+    route = find_route(state.hotel) else panic("there's no way to the room")
+    for action in route { _ = state.obey("Ann", :act(action)) }
+
+    earned += job.tip
+    expect state.obey("Bo", :who)
+      == "Ann is in the lobby, with ${earned} in tips.\nBo is in the lobby, with $0 in tips."
+    rooms.add(job.room.number)
+    state.run_motors(edit tx)
+  }
+}
+
+test "the tip goes to the guest with the job, whoever pushed" {
+  var state = opening_day(1, ["Ann", "Bo"]), tx = Tx.for_test()
+  job = state.board.jobs[0]
+  state.settle(edit tx, [:delivered("Bo", job)], "Ann")
+  expect state.guests.tips("Bo") == job.tip and state.guests.tips("Ann") == 0
+  expect state.guests.take_news("Bo").starts_with("* Delivered!")
+}
