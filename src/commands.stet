@@ -26,7 +26,7 @@ pub type Action =
 pub const help = """
   jobs           read the lobby's board
   take [NUMBER]  take that job, or else the oldest, and enter the maze
-  n, e, s, w     take a step, or several, as in 'nnew'. A step into a wing pushes its door
+  n, e, s, w     take a step, or several, as in 'nne'. Step into a wing to push
   preview STEPS  see what those steps would do, as in 'preview nne' or 'p nne'
   drop, grab     stop towing your suitcase, or start again
   wedge SIDE     put your wedge under the door on that side, as in 'wedge n'

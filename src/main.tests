@@ -186,3 +186,25 @@ test "the lobby posts jobs even when nobody takes one" {
     expect send("Ann", "take 1").starts_with("That job isn't on the board.")
   })
 }
+
+test "of two who step onto one square at once, one gets there" {
+  with_server(() => {
+    start_jobs(["Ann", "Bo"])
+    _ = send("Ann", "nww")
+    _ = send("Bo", "w")
+    moves = [("Ann", "w"), ("Bo", "n")]
+    replies = simulate(only: [], () => tasks.map(moves, ((name, step)) => send(name, step)))
+    expect replies.count(reply => reply.contains("You're at d7.")) == 1
+    expect replies.count(reply => reply.contains("You bump into")) == 1
+  })
+}
+
+test "a flood of lines is slowed, and none is lost" {
+  with_server(() => {
+    check_in("Ann")
+    early = send("Ann", "say hi\n".repeat(99) + "say hi").count("You say")
+    expect 50 <= early <= 65
+    wait(5s)
+    expect early + receive("Ann").count("You say") == 100
+  })
+}

@@ -1,5 +1,6 @@
 // Handles one connection: it checks the guest in, answers each line, and passes on their news.
 import net
+import rate_limit { Bucket, BucketLimit }
 import shared_state
 import tasks
 import server/listener { Connection }
@@ -9,6 +10,16 @@ import ./names { Name }
 import ./state { Shared }
 
 const max_line_size = 256
+
+// Nobody types this fast, but a script could otherwise drown out everyone else.
+const pace = BucketLimit { n: 10, per: 1s, burst: 50 }
+
+const introduction = """
+  Every wall here is a wing of a revolving door.
+  Get a suitcase to its room, and you're tipped. It follows you as you walk,
+  but pushing a door takes both hands: go back for it, or let a wing sweep it.
+  Type 'jobs' to read the board, 'take' to start, or 'help' for the rest.
+  """
 
 pub const options: listener.Options = listener.Options {
   max_connections: 500,
@@ -27,8 +38,10 @@ fn check_out(name: Name) {
 
 pub fn handle_connection(edit connection: Connection) {
   stay = check_in(edit connection)
-  reply(edit connection, "Welcome, {stay.name}. Type 'help' to learn the ropes.")
+  reply(edit connection, "Welcome, {stay.name}. {introduction}")
+  var allowance = Bucket.full(pace, Clock.monotonic())
   loop {
+    keep_pace(edit connection, edit allowance)
     line = next_line(edit connection, stay.name)
     command = commands.parse(line) else {
       reply(edit connection, "I beg your pardon? Type 'help' for the commands.")
@@ -43,6 +56,13 @@ pub fn handle_connection(edit connection: Connection) {
 
     reply(edit connection, answer)
     if command is :quit { return }
+  }
+}
+
+fn keep_pace(edit connection: Connection, edit allowance: Bucket) {
+  while allowance.try_take(pace, Clock.monotonic()) is :wait(delay) {
+    connection.flush()
+    if tasks.sleep(delay) is not :woke { fail listener.EndReason.draining }
   }
 }
 

@@ -1,10 +1,14 @@
 #!/usr/bin/env python3
 """Visits the built server over real sockets. PROGRAM is its path, and PORT is a free port."""
 import os
+import random
 import socket
 import subprocess
+import time
+from concurrent.futures import ThreadPoolExecutor
 
 PORT = int(os.environ["PORT"])
+CAPACITY = 500
 
 
 class Guest:
@@ -27,11 +31,51 @@ class Guest:
         self.socket.sendall(f"{line}\n".encode())
         return self.reply()
 
+    def hang_up(self):
+        self.lines.close()
+        self.socket.close()
+
 
 def short_stay():
     ann = Guest("Ann")
     assert ann.ask("who").startswith("Ann")
     assert ann.ask("quit") == "Do come round again.\n"
+    ann.hang_up()
+
+
+def mill_about(guest, seed):
+    """Sends the longest lines that the server takes."""
+    rng = random.Random(seed)
+    for _ in range(3):
+        guest.ask("take")
+        guest.ask("n" * rng.randrange(1, 6))
+        guest.ask("p " + "ew" * 127)
+        guest.ask("ew" * 128)
+        guest.ask("".join(rng.choices("nesw", k=256)))
+    assert guest.ask("say " + "x" * 252) == f"You say: {'x' * 252}\n"
+    assert "by motor" in guest.ask("doors")
+    assert len(guest.ask("jobs").splitlines()) == 5
+
+    everyone = [line.split() for line in guest.ask("who").splitlines()]
+    squares = [words[3] for words in everyone if words[2] == "at"]
+    assert len(everyone) == CAPACITY and len(set(squares)) == len(squares)
+
+    guest.ask("give up")
+    assert "You're in the lobby." in guest.ask("look")
+
+
+def full_house():
+    digits_as_letters = str.maketrans("0123456789", "abcdefghij")
+    guests = [Guest(f"{n:016}".translate(digits_as_letters)) for n in range(CAPACITY)]
+    with socket.create_connection(("127.0.0.1", PORT), timeout=60) as latecomer:
+        assert latecomer.makefile().readline() == "No vacancies. Please try later.\n"
+
+    started = time.monotonic()
+    with ThreadPoolExecutor(CAPACITY) as pool:
+        list(pool.map(mill_about, guests, range(CAPACITY)))
+    print(f"{CAPACITY} guests milled about in {time.monotonic() - started:.1f} s")
+    for guest in guests:
+        guest.hang_up()
 
 
 server = subprocess.Popen(
@@ -40,6 +84,7 @@ server = subprocess.Popen(
 try:
     assert server.stdout.readline().startswith(b"listening")
     short_stay()
+    full_house()
     server.terminate()
     assert server.wait(10) == 0
 finally:
