@@ -125,6 +125,16 @@ pub fn Floor.walk(edit self, name: Name, direction: Direction, is_towing: Bool) 
 
   claim identical(@doors, old @doors)
 
+  // A step is only refused for something that's really in the way.
+  spec start = (old @places)[:guest(name)]
+  claim if fails Obstacle(obstacle) {
+    match obstacle {
+      :outside_wall => start.next(direction) is none
+      :wing(_) => start.next(direction) is some(next) and not @is_open(start, next)
+      :occupied(thing) => start.next(direction) is some(next) and @places.get(thing) == next
+    }
+  }
+
   // Nothing appears, vanishes or passes through a wing.
   claim every thing: Thing { @places.has(thing) == (old @places).has(thing) }
   claim every thing, from in old @places {

@@ -208,3 +208,16 @@ test "a flood of lines is slowed, and none is lost" {
     expect early + receive("Ann").count("You say") == 100
   })
 }
+
+test "two guests meet at the heavy doors and shove together" {
+  with_server(() => {
+    start_jobs(["Ann", "Bo"])
+    expect send("Bo", "nwnnn").contains("Door d4:e5 is too heavy for one.")
+    _ = send("Ann", "nn")
+    wait(5s)  // A motor takes her on to g5.
+    expect send("Ann", "who").contains("Bo is at d5, leaning clockwise on door d4:e5")
+    expect send("Ann", "ne")
+      .contains("g3:h4 turns counterclockwise, and its gears turn d4:e5, j4:k5.")
+    expect receive("Bo") == "* Ann's push carries you to d4."
+  })
+}
