@@ -13,3 +13,20 @@
 5. However stuck I am, giving up my job takes me back to the lobby.
 6. A preview changes nothing, and shows just what the move would do if I made it now.
 7. The lobby always has a job for me, and I'm tipped once, when my suitcase and I both reach the room.
+
+## Other rules
+- The lobby is off the floor, and has room for everyone. A delivery takes the guest back there.
+- A guest enters on two free squares along the south wall, with no wing between them. If there are none, the job stays on the board and they try again.
+- The board has five jobs. One that's taken is replaced at once, and the oldest is replaced every two minutes. One that's given up is gone, and costs nothing.
+- A delivery counts whoever caused it, be it a stranger or a motor, and the tip goes to the guest who has the job.
+- The steps on one line happen with nothing in between. They end at the first that's stopped, or at a delivery, and the earlier ones stand.
+- A preview doesn't foresee the motors or other guests.
+- A guest changes places with their own suitcase by stepping into it. Other guests and their suitcases are in the way.
+- If a jam has several causes, one is named, and a wedge comes first. A heavy door's jam is only found once two guests shove.
+- A guest leans on a heavy door until they try another step, are swept away or leave, or the doors turn. Someone who shoves the other way doesn't help, but doesn't stop two others.
+- A jammed motor tries again at each beat.
+- Each guest has one wedge, which comes out when they use it elsewhere or return to the lobby.
+- A name is 1 to 16 letters, in any case, and belongs to one connection at a time. Disconnecting gives up the job.
+- The server takes 500 connections, and lines of 256 bytes. After a burst of 50 lines, a guest is slowed to 10 a second.
+- A guest who types nothing for 15 minutes is checked out, so that they don't block the way for good.
+- A guest with over 16 KB of news waiting misses the rest, and is told so.
