@@ -103,3 +103,17 @@ test "a trunk jams a wing that comes toward it, and not one that goes away" {
   floor.turn_corner(:counterclockwise)
   expect where_are(floor, [:trunk(0)]) == "b1"
 }
+
+test "of several causes of a jam, a wedge is named first, even at the last door" {
+  var floor = sketch("""
+    +------------------------
+    | . |###  B | b   . | .
+    |   1       1       1
+    | .   .   a
+    """)
+  last_door = Pivot { x: 5, y: 1 }
+  floor.wedge("Bo", last_door)
+  expect floor.turn_corner(:clockwise) fails :wedge(last_door, "Bo")
+  floor.unwedge("Bo")
+  expect floor.turn_corner(:clockwise) fails :trunk(_, _) | :collision(_, _, _, _)
+}

@@ -1,5 +1,5 @@
 import ./plan
-import ./sketches { ann, anns_suitcase, bo, bos_suitcase, sketch, where_are }
+import ./sketches { ann, anns_suitcase, bo, bos_suitcase, cy, sketch, where_are }
 
 // It goes to e1.
 const job = Job { number: 1, contents: "bees", room: plan.rooms[5], tip: 7 }
@@ -137,6 +137,41 @@ test "a shove against the gears doesn't help" {
   var hotel = staged(heavy_doors)
   _ = hotel.go("Ann", [:east])
   expect hotel.go("Bo", [:south]) == Report { stop: :too_heavy(second_door, "Ann") }
+}
+
+test "someone who shoves the other way doesn't stop two others" {
+  var hotel = staged("""
+    +------------------------
+    | A | .   . | B   . | C
+    |   H       H       H
+    | a   .   b   .   c
+    """)
+  expect hotel.go("Cy", [:west]).stop == :too_heavy(Pivot { x: 5, y: 1 }, none)
+  expect hotel.go("Ann", [:east]).stop == :too_heavy(first_door, "Cy")
+  expect hotel.go("Bo", [:west]).stop is none
+  expect where_are(hotel.floor, [ann, bo, cy]) == "b1 c1 f2"
+  expect hotel.errands.all((_, errand) => errand.lean is none)
+}
+
+test "a heavy door only jams once two guests shove, and they go on leaning" {
+  var hotel = staged(heavy_doors)
+  _ = hotel.wedge("Bo", :west)
+  before = copy hotel.floor
+  expect hotel.go("Ann", [:east]) == Report { stop: :too_heavy(first_door, none) }
+  expect hotel.go("Bo", [:west]) == Report { stop: :jammed(:wedge(second_door, "Bo")) }
+  expect hotel.floor == before
+
+  hotel.unwedge("Bo")
+  (name, direction) = each(("Ann", Direction.east), ("Bo", Direction.west))
+  expect hotel.go(name, [direction]).stop is none
+  expect where_are(hotel.floor, [ann, bo]) == "b1 c1"
+}
+
+test "even a step that's refused ends a lean" {
+  var hotel = staged(heavy_doors)
+  _ = hotel.go("Ann", [:east])
+  expect hotel.go("Ann", [:north]) == Report { stop: :outside_wall }
+  expect hotel.go("Bo", [:west]) == Report { stop: :too_heavy(second_door, none) }
 }
 
 test "a guest who has left the door doesn't help" {

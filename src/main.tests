@@ -148,6 +148,15 @@ test "a jam names the wedge's owner, who hears when it's kicked out" {
   })
 }
 
+test "a jam against a trunk names the door and the trunk's square" {
+  with_server(() => {
+    start_jobs(["Ann", "Bo"])
+    reply = send("Bo", "nn")
+    expect reply.lines().has("Jammed! Door d6:e7 can't shift the trunk at e6.")
+    expect reply.contains("You're at e7.")
+  })
+}
+
 test "a dropped connection leaves nothing on the floor" {
   with_server(() => {
     check_in("Bo")

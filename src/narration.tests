@@ -8,3 +8,17 @@ expect of_event(:carried("Ann", bo, b2), "Bo") == "Ann's push carries you to b2.
 
 expect of_stop(:jammed(:collision(Pivot { x: 1, y: 1 }, bo, anns_suitcase, b2)), "Ann")
   == "Jammed! Door a1:b2 would sweep Bo into your suitcase at b2."
+
+const d3 = Square { x: 3, y: 2 }
+const middle_door = Pivot { x: 4, y: 2 }
+
+expect of_stop(:jammed(:trunk(middle_door, d3)), "Ann")
+  == "Jammed! Door d2:e3 can't shift the trunk at d3."
+
+expect of_stop(:jammed(:collision(middle_door, anns_suitcase, :trunk(0), d3)), "Bo")
+  == "Jammed! Door d2:e3 would sweep Ann's suitcase into a trunk at d3."
+
+expect of_stop(:motor_driven(middle_door), "Ann") == "Door d2:e3 only turns by its motor."
+
+expect of_stop(:too_heavy(middle_door, "Bo"), "Ann")
+  == "Door d2:e3 is too heavy for one, and Bo is shoving against you."

@@ -4,13 +4,16 @@ import ./floor { Floor, Thing }
 
 pub const ann = Thing.guest("Ann")
 pub const bo = Thing.guest("Bo")
+pub const cy = Thing.guest("Cy")
 pub const anns_suitcase = Thing.suitcase("Ann")
 pub const bos_suitcase = Thing.suitcase("Bo")
 
-// A and B are Ann and Bo, and a and b are their suitcases.
+// A, B and C are Ann, Bo and Cy, and a, b and c are their suitcases.
 pub fn sketch(drawing: Str) -> Floor {
   var sketched = Floor(drawing)
-  for (mark, thing) in [('A', ann), ('B', bo), ('a', anns_suitcase), ('b', bos_suitcase)] {
+  guests = [('A', ann), ('B', bo), ('C', cy)]
+  suitcases = [('a', anns_suitcase), ('b', bos_suitcase), ('c', Thing.suitcase("Cy"))]
+  for (mark, thing) in guests[..] + suitcases {
     for square in blueprint.find(drawing, Char(mark)) { sketched.put(thing, square) }
   }
 
