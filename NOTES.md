@@ -21,7 +21,7 @@
 - A delivery counts whoever caused it, be it a stranger or a motor, and the tip goes to the guest who has the job.
 - The steps on one line happen with nothing in between. They end at the first that's stopped, or at a delivery, and the earlier ones stand.
 - A preview doesn't foresee the motors or other guests.
-- A guest changes places with their own suitcase by stepping into it. Other guests and their suitcases are in the way.
+- A guest changes places with their own suitcase by stepping into it. Other guests and their suitcases are in the way. A suitcase stays behind when its guest changes places with a trunk.
 - If a jam has several causes, one is named, and a wedge comes first. A heavy door's jam is only found once two guests shove.
 - A guest leans on a heavy door until they try another step, are swept away or leave, or the doors turn. Someone who shoves the other way doesn't help, but doesn't stop two others.
 - A jammed motor tries again at each beat.

@@ -112,6 +112,13 @@ pub fn Floor.is_within_reach(self, from: Square, to: Square) -> Bool {
   Direction.all.any(direction => from.next(direction) == to and @wing(from, direction) is none)
 }
 
+pub spec fn is_someone_elses(thing: Thing, name: Name) -> Bool {
+  match thing {
+    :guest(owner) | :suitcase(owner) => owner != name
+    :trunk(_) => false
+  }
+}
+
 pub type Obstacle = outside_wall | wing(Side) | occupied(Thing)
 
 // Takes one step. A guest changes places with a trunk or their own suitcase. Otherwise a suitcase
@@ -123,15 +130,23 @@ pub fn Floor.walk(edit self, name: Name, direction: Direction, is_towing: Bool) 
     @places.get(:guest(name)) == (old @places)[:guest(name)].next(direction)
   }
 
-  claim identical(@doors, old @doors)
+  claim identical(@doors, old @doors) and identical(@wedges, old @wedges)
 
   // A step is only refused for something that's really in the way.
   spec start = (old @places)[:guest(name)]
   claim if fails Obstacle(obstacle) {
     match obstacle {
       :outside_wall => start.next(direction) is none
-      :wing(_) => start.next(direction) is some(next) and not @is_open(start, next)
-      :occupied(thing) => start.next(direction) is some(next) and @places.get(thing) == next
+      :wing(side) => {
+        start.next(direction) is some(next)
+          and not @is_open(start, next)
+          and @wing(start, direction) == side
+      }
+      :occupied(thing) => {
+        start.next(direction) is some(next)
+          and @places.get(thing) == next
+          and is_someone_elses(thing, name)
+      }
     }
   }
 
@@ -139,6 +154,26 @@ pub fn Floor.walk(edit self, name: Name, direction: Direction, is_towing: Bool) 
   claim every thing: Thing { @places.has(thing) == (old @places).has(thing) }
   claim every thing, from in old @places {
     @places[thing] == from or (old self).is_open(from, @places[thing])
+  }
+
+  // It never moves a stranger or their suitcase, and only moves a trunk that it steps into.
+  claim every thing, from in old @places {
+    if is_someone_elses(thing, name) { @places[thing] == from }
+  }
+
+  claim if succeeds {
+    every thing, from in old @places {
+      if thing is :trunk(_) {
+        @places[thing] == if start.next(direction) == from { start } else { from }
+      }
+    }
+  }
+
+  // The suitcase takes the guest's old place if they step into it, or tow it toward a free square.
+  claim if succeeds and (old @places).get(:suitcase(name)) is some(from) {
+    end = @places[:guest(name)]
+    is_towed = is_towing and (old self).is_open(from, start) and (old self).is_free(end)
+    @places[:suitcase(name)] == if is_towed or from == end { start } else { from }
   }
 
   from = @places[:guest(name)]
