@@ -19,6 +19,11 @@ pub type Floor {
     every other, other_square in @places { thing == other or square != other_square }
   }
   claim gears_are_apart(@doors)
+  // Each wedge is under a door, and nobody has two.
+  claim every door, _ in @wedges { @doors.has(door) }
+  claim every door, owner in @wedges {
+    every other_door, other in @wedges { door == other_door or owner != other }
+  }
 
 // Linked doors mustn't share a square, or one turn could sweep something two ways.
 fn gears_are_apart(all: Map<Pivot, Door>) -> Bool {
@@ -28,6 +33,8 @@ fn gears_are_apart(all: Map<Pivot, Door>) -> Bool {
 }
 
 pub fn Floor.new(drawing: Str) -> Floor {
+  claim result.wedges.is_empty() and every thing, _ in result.places { thing is :trunk(_) }
+
   drawn = blueprint.read_doors(drawing)
   if not gears_are_apart(drawn) { panic("a blueprint links two doors that share a square") }
 
@@ -74,7 +81,11 @@ pub fn Floor.leave(edit self, name: Name) {
       }
   }
 
-  claim every _, owner in @wedges { owner != name }
+  claim every pivot: Pivot {
+    @wedges.get(pivot) == (old self).strangers_wedge(name, pivot)
+  }
+
+  claim identical(@doors, old @doors)
 
   @places.swap_remove(:guest(name))
   @places.swap_remove(:suitcase(name))
@@ -83,18 +94,51 @@ pub fn Floor.leave(edit self, name: Name) {
 
 // A guest has one wedge, so it comes out of any other door.
 pub fn Floor.wedge(edit self, name: Name, door: Pivot) {
+  proved require @doors.has(door) and not @wedges.has(door)
+  claim every pivot: Pivot {
+    @wedges.get(pivot) == if pivot == door { name } else { (old self).strangers_wedge(name, pivot) }
+  }
+
+  claim identical(@doors, old @doors) and identical(@places, old @places)
+
   @unwedge(name)
   @wedges[door] = name
 }
 
-pub fn Floor.unwedge(edit self, name: Name) { @wedges.retain((_, owner) => owner != name) }
+pub fn Floor.unwedge(edit self, name: Name) {
+  claim every pivot: Pivot {
+    @wedges.get(pivot) == (old self).strangers_wedge(name, pivot)
+  }
+
+  claim identical(@doors, old @doors) and identical(@places, old @places)
+
+  @wedges.retain((_, owner) => owner != name)
+}
+
+// The owner of the wedge under a door, unless it's this guest.
+pub spec fn Floor.strangers_wedge(self, name: Name, pivot: Pivot) -> Name? {
+  if @wedges.get(pivot) == name { none } else { @wedges.get(pivot) }
+}
 
 // Returns that side of the square, if a wing is closing it.
 pub fn Floor.wing(self, square: Square, direction: Direction) -> Side? {
   claim if square.next(direction) is some(next) { (result is none) == @is_open(square, next) }
+  claim if result is some(side) {
+    @can_push(square, side)
+      and square.next(direction) is some(next)
+      and grid.lies_between(side.pivot, side.arm, square, next)
+      and grid.is_quarter_turn(side.pivot, side.spin, square, next)
+  }
 
   side = try square.side(direction)
   if (try @doors.get(side.pivot)).wings.has(side.arm) { side } else { none }
+}
+
+// The door has that wing, which is beside the square, and that spin takes the wing away from it.
+pub spec fn Floor.can_push(self, square: Square, side: Side) -> Bool {
+  @doors.get(side.pivot) is some(door)
+    and door.wings.has(side.arm)
+    and grid.passes_over(side.pivot, side.arm, grid.opposite(side.spin), square)
 }
 
 // The squares are neighbors, and no wing of any door lies between them.

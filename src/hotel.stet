@@ -15,12 +15,29 @@ pub data Errand {
 }
 
 pub type Hotel { pub readonly floor: Floor, pub readonly errands: Map<Name, Errand> = Map() }
+  // A guest and their suitcase are on the floor exactly when the guest has a job.
+  claim every name: Name {
+    @floor.places.has(:guest(name)) == @errands.has(name)
+      and @floor.places.has(:suitcase(name)) == @errands.has(name)
+  }
+  claim every _, owner in @floor.wedges { @errands.has(owner) }
+  // A guest only leans on a wing that's beside them.
+  claim every name, errand in @errands {
+    if errand.lean is some(side) {
+      @floor.places.get(:guest(name)) is some(square) and @floor.can_push(square, side)
+    }
+  }
 
 pub fn Hotel.new(drawing: Str) -> Hotel { Hotel { floor: Floor(drawing) } }
 
 pub fn Hotel.is_in_lobby(self, name: Name) -> Bool { not @errands.has(name) }
 
-pub fn Hotel.square_of(self, name: Name) -> Square { @floor.places[:guest(name)] }
+pub fn Hotel.square_of(self, name: Name) -> Square {
+  proved require not @is_in_lobby(name)
+  claim never panics
+
+  @floor.places[:guest(name)]
+}
 
 pub type Refusal = has_a_job | entrances_full
 

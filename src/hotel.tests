@@ -25,12 +25,13 @@ test "nobody enters while the south wall is lined with guests" {
 
 // Each guest in the drawing is out on `job`.
 fn staged(drawing: Str) -> Hotel {
-  var hotel = Hotel { floor: sketch(drawing) }
-  for thing in hotel.floor.places.keys() {
-    if thing is :guest(name) { hotel.errands[name] = Errand { job } }
+  sketched = sketch(drawing)
+  var errands = Map<Name, Errand>()
+  for thing in sketched.places.keys() {
+    if thing is :guest(name) { errands[name] = Errand { job } }
   }
 
-  hotel
+  Hotel { floor: sketched, errands }
 }
 
 const first_door = Pivot { x: 1, y: 1 }
@@ -113,6 +114,28 @@ test "a wedge holds the whole group until it's moved, taken back, kicked out or 
   }
 
   expect hotel.go("Ann", [:east]).stop is none
+}
+
+test "a wedge stays in when another is moved, taken back, kicked out or its owner leaves" {
+  var hotel = staged("""
+    +--------------------
+    | A | .   .   .
+    |   o       o
+    | a   .   C   B   b
+    |               o
+    | .   .   c
+    """)
+  expect hotel.wedge("Ann", :east) == first_door and hotel.wedge("Bo", :north) == second_door
+  match each(0..4) {
+    0 => _ = hotel.wedge("Bo", :south)
+    1 => hotel.unwedge("Bo")
+    2 => expect hotel.kick("Cy", :north) == :kicked("Cy", "Bo", second_door)
+    else => hotel.return_to_lobby("Bo")
+  }
+
+  expect not hotel.floor.wedges.has(second_door)
+  expect hotel.wedge("Cy", :south) fails :no_door
+  expect hotel.go("Ann", [:east]) == Report { stop: :jammed(:wedge(first_door, "Ann")) }
 }
 
 const heavy_doors = """

@@ -32,6 +32,7 @@ pub fn Hotel.go(edit self, name: Name, path: [Direction]) -> Report {
 
 // A step into a wing is a push.
 fn Hotel.step(edit self, name: Name, direction: Direction) -> List<Event> fails Stop {
+  proved require not @is_in_lobby(name)
   claim if fails { identical(@floor, old @floor) }
 
   @errands[name].lean = none
@@ -48,6 +49,7 @@ fn Hotel.step(edit self, name: Name, direction: Direction) -> List<Event> fails 
 
 // Pushing takes both hands, so the suitcase only comes along if a wing sweeps it.
 fn Hotel.push(edit self, name: Name, side: Side) -> List<Event> fails Stop {
+  proved require not @is_in_lobby(name) and @floor.can_push(@square_of(name), side)
   claim if fails { identical(@floor, old @floor) }
 
   door = @floor.doors[side.pivot]
@@ -104,6 +106,17 @@ fn Hotel.turn(edit self, turn: Turn, pusher: Name?) -> List<Event> fails Jam {
 
   // A guest stops leaning when they, or their wing, are taken away.
   for name, edit errand in @errands {
+    invariant every other, seen in @errands {
+      if not _rest.has(other) and seen.lean is some(side) {
+        not moved.has(:guest(other)) and @floor.doors.get(side.pivot)?.group != turn.group
+      }
+    }
+
+    invariant every other, seen in @errands {
+      (old @errands).get(other) is some(was)
+        and (seen == was or seen == Errand { ..was, lean: none })
+    }
+
     side = errand.lean else continue
     if moved.has(:guest(name)) or @floor.doors[side.pivot].group == turn.group {
       errand.lean = none
@@ -126,10 +139,14 @@ fn Hotel.deliver(edit self) -> List<Event> {
 
 // Either the guest or their suitcase is on the mat, and the other is within reach.
 fn Hotel.has_arrived(self, name: Name, mat: Square) -> Bool {
+  proved require not @is_in_lobby(name)
+
   (guest, suitcase) = (@square_of(name), @floor.places[:suitcase(name)])
   (guest == mat or suitcase == mat) and @floor.is_within_reach(guest, suitcase)
 }
 
 pub fn Hotel.set_towing(edit self, name: Name, is_towing: Bool) {
+  proved require not @is_in_lobby(name)
+
   @errands[name].is_towing = is_towing
 }

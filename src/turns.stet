@@ -66,6 +66,7 @@ pub fn Floor.turn(edit self, turn: Turn) fails Jam {
   // A jam changes nothing, and the cause that it names is really there.
   claim if fails { identical(self, old self) }
   claim if fails Jam(jam) { (old self).is_real(turn, jam) }
+  claim identical(@wedges, old @wedges)
 
   // No cause of a jam is overlooked.
   claim if succeeds {
