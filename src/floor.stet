@@ -170,11 +170,7 @@ pub type Obstacle = outside_wall | wing(Side) | occupied(Thing)
 pub fn Floor.walk(edit self, name: Name, direction: Direction, is_towing: Bool) fails Obstacle {
   require @places.has(:guest(name))
   claim if fails { identical(self, old self) }
-  claim if succeeds {
-    @places.get(:guest(name)) == (old @places)[:guest(name)].next(direction)
-  }
-
-  claim identical(@doors, old @doors) and identical(@wedges, old @wedges)
+  claim if succeeds { (old self).walks_into(name, direction, is_towing, self) }
 
   // A step is only refused for something that's really in the way.
   spec start = (old @places)[:guest(name)]
@@ -200,26 +196,6 @@ pub fn Floor.walk(edit self, name: Name, direction: Direction, is_towing: Bool) 
     @places[thing] == from or (old self).is_open(from, @places[thing])
   }
 
-  // It never moves a stranger or their suitcase, and only moves a trunk that it steps into.
-  claim every thing, from in old @places {
-    if is_someone_elses(thing, name) { @places[thing] == from }
-  }
-
-  claim if succeeds {
-    every thing, from in old @places {
-      if thing is :trunk(_) {
-        @places[thing] == if start.next(direction) == from { start } else { from }
-      }
-    }
-  }
-
-  // The suitcase takes the guest's old place if they step into it, or tow it toward a free square.
-  claim if succeeds and (old @places).get(:suitcase(name)) is some(from) {
-    end = @places[:guest(name)]
-    is_towed = is_towing and (old self).is_open(from, start) and (old self).is_free(end)
-    @places[:suitcase(name)] == if is_towed or from == end { start } else { from }
-  }
-
   from = @places[:guest(name)]
   to = from.next(direction) else fail Obstacle.outside_wall
   if @wing(from, direction) is some(side) { fail Obstacle.wing(side) }
@@ -233,4 +209,26 @@ pub fn Floor.walk(edit self, name: Name, direction: Direction, is_towing: Bool) 
   }
 
   @places[:guest(name)] = to
+}
+
+// The guest is on the next square. Nothing else has moved, except onto the square that they left.
+pub spec fn Floor.walks_into(
+  self,
+  name: Name,
+  direction: Direction,
+  is_towing: Bool,
+  next: Floor,
+) -> Bool {
+  start = @places.get(:guest(name)) else return false
+  end = start.next(direction) else return false
+  @is_open(start, end)
+    and identical(next.doors, @doors)
+    and identical(next.wedges, @wedges)
+    and (every thing: Thing { next.places.has(thing) == @places.has(thing) })
+    and every thing, from in @places {
+      is_towed = thing == :suitcase(name) and is_towing and @is_open(from, start) and @is_free(end)
+      follows = not is_someone_elses(thing, name) and (from == end or is_towed)
+      next.places.get(thing)
+        == if thing == :guest(name) { end } else if follows { start } else { from }
+    }
 }

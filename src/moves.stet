@@ -34,13 +34,18 @@ pub fn Hotel.go(edit self, name: Name, path: [Direction]) -> Report {
 fn Hotel.step(edit self, name: Name, direction: Direction) -> List<Event> fails Stop {
   proved require not @is_in_lobby(name)
   claim if fails { identical(@floor, old @floor) }
+  claim if fails Stop(stop) { (old self).stops_step(name, direction, stop) }
+  claim if succeeds { (old self).steps_into(name, direction, @floor) }
 
   @errands[name].lean = none
   @floor.walk(name, direction, @errands[name].is_towing) catch obstacle {
     match obstacle {
       :outside_wall => fail Stop.outside_wall
       :occupied(thing) => fail Stop.occupied(thing)
-      :wing(side) => return @push(name, side)
+      :wing(side) => {
+        proof own_lean_is_ignored(self, old self, name, side)
+        return @push(name, side)
+      }
     }
   }
 
@@ -51,6 +56,8 @@ fn Hotel.step(edit self, name: Name, direction: Direction) -> List<Event> fails 
 fn Hotel.push(edit self, name: Name, side: Side) -> List<Event> fails Stop {
   proved require not @is_in_lobby(name) and @floor.can_push(@square_of(name), side)
   claim if fails { identical(@floor, old @floor) }
+  claim if fails Stop(stop) { (old self).stops_push(name, side, stop) }
+  claim if succeeds { (old self).is_pushed_into(name, side, @floor) }
 
   door = @floor.doors[side.pivot]
   spin = door.geared(side.spin)
@@ -60,22 +67,52 @@ fn Hotel.push(edit self, name: Name, side: Side) -> List<Event> fails Stop {
     :heavy => {
       @errands[name].lean = side
       team = @leaning(door.group, spin)
+      prove team.has(name)
+      prove every other: Name {
+        team.has(other) == (other == name or (old self).is_shoving(other, door.group, spin))
+      }
+
       if team.size < 2 {
         fail Stop.too_heavy(side.pivot, @leaning(door.group, grid.opposite(spin)).first())
       }
 
+      spec helper = if team[0] == name { team[1] } else { team[0] }
+      prove helper != name and team.has(helper)
+      prove (old self).is_shoving(helper, door.group, spin)
       team
     }
   }
 
-  turn = Turn { group: door.group, spin, pushers: pushers.map(pusher => @square_of(pusher)) }
+  turn = Turn { group: door.group, spin, pushers: @squares_of(pushers) }
+  prove (old self).is_strong_enough(name, side)
+  prove pushers.has(name)
+  prove turn.pushers.has(@square_of(name))
+  prove every other: Name {
+    pushers.has(other) == (other == name or (old self).helps(other, turn))
+  }
+
+  prove (old self).asks_for(name, side, turn)
   rides = @turn(turn, name) catch jam { fail Stop.jammed(jam) }
   linked = @floor.pivots_of(turn.group).filter(pivot => pivot != side.pivot)
   [Event.pushed(side.pivot, side.spin, linked)] + rides
 }
 
+fn Hotel.squares_of(self, guests: [Name]) -> List<Square> {
+  proved require every name in guests { not @is_in_lobby(name) }
+  claim every thing, square in @floor.places {
+    result.has(square) == (thing is :guest(name) and guests.has(name))
+  }
+
+  guests.map(name => @square_of(name))
+}
+
 // Returns the guests who are trying to turn the group that way, at any of its doors.
 fn Hotel.leaning(self, group: Group, spin: Spin) -> List<Name> {
+  claim every name: Name { result.has(name) == @is_shoving(name, group, spin) }
+  claim every i in 0..result.size {
+    every j in 0..i { result[i] != result[j] }
+  }
+
   @errands.filter_map((name, errand) => {
     side = try errand.lean
     door = @floor.doors[side.pivot]
@@ -99,6 +136,8 @@ pub fn motor_turn(group: Group) -> Turn { Turn { group, spin: :clockwise } }
 
 fn Hotel.turn(edit self, turn: Turn, pusher: Name?) -> List<Event> fails Jam {
   claim if fails { identical(self, old self) }
+  claim if fails Jam(jam) { @floor.is_real(turn, jam) }
+  claim if succeeds { (old @floor).turns_into(turn, @floor) }
 
   before = @floor.places
   @floor.turn(turn)

@@ -78,19 +78,76 @@ pub fn Floor.turn(edit self, turn: Turn) fails Jam {
     every pivot, door in old @doors { @doors.get(pivot) == door.after_turn(turn.group, turn.spin) }
   }
 
+  claim every pivot: Pivot { @doors.has(pivot) == (old @doors).has(pivot) }
+
   // Nothing appears, vanishes or passes through a wing.
   claim every thing: Thing { @places.has(thing) == (old @places).has(thing) }
   claim if succeeds {
     every thing, from in old @places { (old self).keeps_clear_of_wings(turn, from, @places[thing]) }
   }
 
+  claim if succeeds { (old self).turns_into(turn, self) }
+
   if @jam(turn) is some(jam) { fail jam }
 
-  var places = @places, turned = @doors
-  for _, edit square in places { square = @ride(turn, square)?.to else square }
-  for _, edit door in turned { door = door.after_turn(turn.group, turn.spin) }
+  places = @places_after(turn)
+  @doors = @doors_after(turn)
   @places = places
-  @doors = turned
+}
+
+fn Floor.places_after(self, turn: Turn) -> Map<Thing, Square> {
+  proved require @jam(turn) is none
+  claim every thing: Thing { result.has(thing) == @places.has(thing) }
+  claim every thing, from in @places { @keeps_clear_of_wings(turn, from, result[thing]) }
+  claim every thing, square in result {
+    every other, other_square in result { thing == other or square != other_square }
+  }
+
+  prove every _, from in @places { @keeps_clear_of_wings(turn, from, @landing(turn, from)) } by {
+    landing_is_clear(self, turn, from)
+  }
+
+  prove every _, a in @places {
+    every _, b in @places { a == b or @landing(turn, a) != @landing(turn, b) }
+  } by {
+    rides_never_merge(self, turn, a, b)
+  }
+
+  var places = @places
+  for _, edit square in places { square = @landing(turn, square) }
+  prove every thing, square in places {
+    @places.get(thing) is some(from) and square == @landing(turn, from)
+  }
+
+  places
+}
+
+fn Floor.landing(self, turn: Turn, from: Square) -> Square { @ride(turn, from)?.to else from }
+
+fn Floor.doors_after(self, turn: Turn) -> Map<Pivot, Door> {
+  claim every pivot: Pivot { result.has(pivot) == @doors.has(pivot) }
+  claim every pivot, door in @doors { result.get(pivot) == door.after_turn(turn.group, turn.spin) }
+  claim gears_are_apart(result)
+
+  var turned = @doors
+  for _, edit door in turned { door = door.after_turn(turn.group, turn.spin) }
+  turned
+}
+
+// All that a turn does, as one term for the claims of `turn`'s callers.
+pub spec fn Floor.turns_into(self, turn: Turn, next: Floor) -> Bool {
+  opaque
+
+  (every jam: Jam { not @is_real(turn, jam) })
+    and (every pivot: Pivot { next.doors.has(pivot) == @doors.has(pivot) })
+    and (every pivot, door in @doors {
+      next.doors.get(pivot) == door.after_turn(turn.group, turn.spin)
+    })
+    and (every thing: Thing { next.places.has(thing) == @places.has(thing) })
+    and (every thing, from in @places {
+      next.places.get(thing) is some(to) and @keeps_clear_of_wings(turn, from, to)
+    })
+    and identical(next.wedges, @wedges)
 }
 
 // The door is turning, and takes whatever is on `from` round to `to`.
@@ -140,4 +197,12 @@ pub spec fn Floor.is_real(self, turn: Turn, jam: Jam) -> Bool {
         and @leaves_alone(turn, square)
     }
   }
+}
+
+proof fn rides_never_merge(floor: Floor, turn: Turn, a: Square, b: Square) {
+  claim if floor.ride(turn, a) is some(ride) and floor.ride(turn, b)?.to == ride.to { a == b }
+}
+
+proof fn landing_is_clear(floor: Floor, turn: Turn, from: Square) {
+  claim floor.keeps_clear_of_wings(turn, from, floor.landing(turn, from))
 }
