@@ -47,6 +47,15 @@ pub fn Floor.new(drawing: Str) -> Floor {
 
 pub fn Floor.groups(self) -> List<Group> { Set.of(@doors.map((_, door) => door.group)).keys() }
 
+pub fn Floor.motors(self) -> List<Group> {
+  claim every group in result { group.drive is :motor }
+  claim every _, door in @doors {
+    if door.group.drive is :motor { result.count_of(door.group) == 1 }
+  }
+
+  @groups().filter(group => group.drive is :motor)
+}
+
 pub fn Floor.pivots_of(self, group: Group) -> List<Pivot> {
   @doors.filter((_, door) => door.group == group).keys()
 }

@@ -19,8 +19,23 @@ pub data Report { events: List<Event> = [], stop: Stop? = none }
 
 // Follows the path until it ends, a step is stopped or the guest's suitcase is delivered.
 pub fn Hotel.go(edit self, name: Name, path: [Direction]) -> Report {
+  claim never panics
+
+  // It takes the guest's steps in order, and stops early for no other reason.
+  claim before Hotel.step(_, walker, direction) {
+    walker == name and path.get(Hotel.step.calls.size) == direction and Hotel.step never failed
+  }
+
+  claim if result.stop is some(stop) {
+    any Hotel.step failed why { why == stop }
+  } else {
+    Hotel.step never failed and (Hotel.step.calls.size == path.size or @is_in_lobby(name))
+  }
+
   var events = List<Event>()
-  for direction in path {
+  for done, direction in path {
+    invariant Hotel.step.calls.size == done and Hotel.step never failed
+
     if @is_in_lobby(name) { break }
     happened = @step(name, direction) catch stop { return Report { events, stop } }
     events.append(happened)
@@ -122,8 +137,22 @@ fn Hotel.leaning(self, group: Group, spin: Spin) -> List<Name> {
 
 // Gives each motor a quarter turn. One that's jammed tries again next time, and `doors` says why.
 pub fn Hotel.run_motors(edit self) -> List<Event> {
+  claim never panics
+
+  // Each motor is tried once, clockwise, and no other door is.
+  claim before Hotel.turn(_, turn, pusher) {
+    (old @floor).motors().get(Hotel.turn.calls.size) == turn.group
+      and turn.spin is :clockwise
+      and turn.pushers.is_empty()
+      and pusher is none
+  }
+
+  claim Hotel.turn.calls.size == (old @floor).motors().size
+
   var events = List<Event>()
-  for group in @floor.groups().filter(group => group.drive is :motor) {
+  for done, group in @floor.motors() {
+    invariant Hotel.turn.calls.size == done
+
     rides = @turn(motor_turn(group), none) catch Jam(_) { continue }
     events.append(rides)
     events.append(@deliver())
