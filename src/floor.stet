@@ -101,6 +101,12 @@ pub fn Floor.leave(edit self, name: Name) {
   @unwedge(name)
 }
 
+// Some things may have left the floor, but no door has turned and nothing else has moved.
+pub spec fn Floor.thins_into(self, next: Floor) -> Bool {
+  identical(next.doors, @doors)
+    and every thing, square in next.places { @places.get(thing) == square }
+}
+
 // A guest has one wedge, so it comes out of any other door.
 pub fn Floor.wedge(edit self, name: Name, door: Pivot) {
   proved require @doors.has(door) and not @wedges.has(door)

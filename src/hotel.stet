@@ -1,6 +1,6 @@
 // The rules of play for guests who are out on a job. Anyone else is in the lobby, which is off the
 // floor and has room for everybody.
-part moves, outcomes, wedging
+part deliveries, moves, outcomes, wedging
 
 import ./doors { Group }
 import ./floor { Floor, Jam, Thing, Turn }
@@ -70,6 +70,17 @@ pub fn Hotel.return_to_lobby(edit self, name: Name) {
   claim @is_in_lobby(name)
   claim not @floor.places.has(:guest(name)) and not @floor.places.has(:suitcase(name))
   claim every _, owner in @floor.wedges { owner != name }
+
+  // Nobody else is disturbed.
+  claim every other: Name {
+    other == name or @errands.get(other) == (old @errands).get(other)
+  }
+
+  claim every pivot: Pivot {
+    @floor.wedges.get(pivot) == (old @floor).strangers_wedge(name, pivot)
+  }
+
+  claim (old @floor).thins_into(@floor)
 
   @floor.leave(name)
   @errands.swap_remove(name)

@@ -92,6 +92,19 @@ test "a stranger's push can finish a delivery" {
   expect hotel.go("Ann", [:east]).events.last() == :delivered("Bo", job)
 }
 
+test "one push can finish two deliveries" {
+  var hotel = staged("""
+    +------------------------
+    | A | .   a   b   .   B
+    |   1               1---
+    """)
+  anns_job = Job { ..job, number: 2, room: plan.Room { ..job.room, mat: Square { x: 1, y: 0 } } }
+  hotel.errands["Ann"].job = anns_job
+  deliveries = hotel.go("Ann", [:east, :south]).events.filter(event => event is :delivered(_, _))
+  expect deliveries == [:delivered("Ann", anns_job), :delivered("Bo", job)]
+  expect hotel.floor.places.is_empty()
+}
+
 test "a wedge holds the whole group until it's moved, taken back, kicked out or its owner leaves" {
   var hotel = staged("""
     +--------------------

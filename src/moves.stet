@@ -1,4 +1,4 @@
-// Steps, pushes, motors and deliveries.
+// Steps, pushes and motors.
 part of hotel
 
 pub type Event =
@@ -21,6 +21,13 @@ pub data Report { events: List<Event> = [], stop: Stop? = none }
 pub fn Hotel.go(edit self, name: Name, path: [Direction]) -> Report {
   claim never panics
 
+  // No delivery is missed, even partway along the path, and no job ends without its tip.
+  claim if (old self).nobody_is_at_their_room() { @nobody_is_at_their_room() }
+  claim (old self).accounts_for_jobs(result.events, self)
+  claim before Hotel.step(so_far, _, _) {
+    if (old self).nobody_is_at_their_room() { so_far.nobody_is_at_their_room() }
+  }
+
   // It takes the guest's steps in order, and stops early for no other reason.
   claim before Hotel.step(_, walker, direction) {
     walker == name and path.get(Hotel.step.calls.size) == direction and Hotel.step never failed
@@ -35,6 +42,8 @@ pub fn Hotel.go(edit self, name: Name, path: [Direction]) -> Report {
   var events = List<Event>()
   for done, direction in path {
     invariant Hotel.step.calls.size == done and Hotel.step never failed
+    invariant if (old self).nobody_is_at_their_room() { @nobody_is_at_their_room() }
+    invariant (old self).accounts_for_jobs(events, self)
 
     if @is_in_lobby(name) { break }
     happened = @step(name, direction) catch stop { return Report { events, stop } }
@@ -51,6 +60,10 @@ fn Hotel.step(edit self, name: Name, direction: Direction) -> List<Event> fails 
   claim if fails { identical(@floor, old @floor) }
   claim if fails Stop(stop) { (old self).stops_step(name, direction, stop) }
   claim if succeeds { (old self).steps_into(name, direction, @floor) }
+  claim every other: Name { @job_of(other) == (old self).job_of(other) }
+  claim if succeeds {
+    every event in result { event is not :delivered(_, _) }
+  }
 
   @errands[name].lean = none
   @floor.walk(name, direction, @errands[name].is_towing) catch obstacle {
@@ -73,6 +86,10 @@ fn Hotel.push(edit self, name: Name, side: Side) -> List<Event> fails Stop {
   claim if fails { identical(@floor, old @floor) }
   claim if fails Stop(stop) { (old self).stops_push(name, side, stop) }
   claim if succeeds { (old self).is_pushed_into(name, side, @floor) }
+  claim every other: Name { @job_of(other) == (old self).job_of(other) }
+  claim if succeeds {
+    every event in result { event is not :delivered(_, _) }
+  }
 
   door = @floor.doors[side.pivot]
   spin = door.geared(side.spin)
@@ -139,6 +156,13 @@ fn Hotel.leaning(self, group: Group, spin: Spin) -> List<Name> {
 pub fn Hotel.run_motors(edit self) -> List<Event> {
   claim never panics
 
+  // No delivery is missed, even between two motors, and no job ends without its tip.
+  claim if (old self).nobody_is_at_their_room() { @nobody_is_at_their_room() }
+  claim (old self).accounts_for_jobs(result, self)
+  claim before Hotel.turn(so_far, _, _) {
+    if (old self).nobody_is_at_their_room() { so_far.nobody_is_at_their_room() }
+  }
+
   // Each motor is tried once, clockwise, and no other door is.
   claim before Hotel.turn(_, turn, pusher) {
     (old @floor).motors().get(Hotel.turn.calls.size) == turn.group
@@ -152,6 +176,8 @@ pub fn Hotel.run_motors(edit self) -> List<Event> {
   var events = List<Event>()
   for done, group in @floor.motors() {
     invariant Hotel.turn.calls.size == done
+    invariant if (old self).nobody_is_at_their_room() { @nobody_is_at_their_room() }
+    invariant (old self).accounts_for_jobs(events, self)
 
     rides = @turn(motor_turn(group), none) catch Jam(_) { continue }
     events.append(rides)
@@ -167,6 +193,10 @@ fn Hotel.turn(edit self, turn: Turn, pusher: Name?) -> List<Event> fails Jam {
   claim if fails { identical(self, old self) }
   claim if fails Jam(jam) { @floor.is_real(turn, jam) }
   claim if succeeds { (old @floor).turns_into(turn, @floor) }
+  claim every other: Name { @job_of(other) == (old self).job_of(other) }
+  claim if succeeds {
+    every event in result { event is not :delivered(_, _) }
+  }
 
   before = @floor.places
   @floor.turn(turn)
@@ -192,25 +222,6 @@ fn Hotel.turn(edit self, turn: Turn, pusher: Name?) -> List<Event> fails Jam {
   }
 
   moved.map((thing, square) => Event.carried(pusher, thing, square))
-}
-
-// Ends the job of everyone who has arrived, whether or not it was their own doing.
-fn Hotel.deliver(edit self) -> List<Event> {
-  var events = List<Event>()
-  for name, errand in @errands.filter((name, errand) => @has_arrived(name, errand.job.room.mat)) {
-    @return_to_lobby(name)
-    events.push(:delivered(name, errand.job))
-  }
-
-  events
-}
-
-// Either the guest or their suitcase is on the mat, and the other is within reach.
-fn Hotel.has_arrived(self, name: Name, mat: Square) -> Bool {
-  proved require not @is_in_lobby(name)
-
-  (guest, suitcase) = (@square_of(name), @floor.places[:suitcase(name)])
-  (guest == mat or suitcase == mat) and @floor.is_within_reach(guest, suitcase)
 }
 
 pub fn Hotel.set_towing(edit self, name: Name, is_towing: Bool) {

@@ -1,0 +1,83 @@
+// Noticing that a guest and their suitcase have reached the room.
+part of hotel
+
+// Ends the job of everyone who has arrived, whether or not it was their own doing.
+fn Hotel.deliver(edit self) -> List<Event> {
+  claim every name, _ in old @errands { @is_in_lobby(name) == (old self).is_at_room(name) }
+  claim @nobody_is_at_their_room()
+  claim (old self).accounts_for_jobs(result, self)
+  claim (old @floor).thins_into(@floor)
+
+  var events = List<Event>()
+  couriers = @arrivals()
+  for done, name in couriers {
+    invariant every other: Name {
+      @errands.get(other)
+        == if couriers[..done].has(other) { none } else { (old @errands).get(other) }
+    }
+
+    invariant (old @floor).thins_into(@floor)
+    invariant (old self).accounts_for_jobs(events, self)
+
+    prove not couriers[..done].has(name)
+    events.push(:delivered(name, @errands[name].job))
+    @return_to_lobby(name)
+  }
+
+  events
+}
+
+fn Hotel.arrivals(self) -> List<Name> {
+  claim every name: Name { result.has(name) == @is_at_room(name) }
+  claim every i in 0..result.size {
+    every j in 0..i { result[i] != result[j] }
+  }
+
+  @errands.filter_map((name, errand) => {
+    if @has_arrived(name, errand.job.room.mat) { name } else { none }
+  })
+}
+
+fn Hotel.has_arrived(self, name: Name, mat: Square) -> Bool {
+  proved require @job_of(name)?.room.mat == mat
+  claim never panics
+  claim result == @is_at_room(name)
+
+  (guest, suitcase) = (@square_of(name), @floor.places[:suitcase(name)])
+  (guest == mat or suitcase == mat) and @floor.is_within_reach(guest, suitcase)
+}
+
+// Either the guest or their suitcase is on the mat, and the other is next to it with no wing
+// between.
+spec fn Hotel.is_at_room(self, name: Name) -> Bool {
+  @errands.get(name) is some(errand)
+    and @floor.places.get(:guest(name)) is some(guest)
+    and @floor.places.get(:suitcase(name)) is some(suitcase)
+    and (guest == errand.job.room.mat or suitcase == errand.job.room.mat)
+    and @floor.is_open(guest, suitcase)
+}
+
+pub spec fn Hotel.nobody_is_at_their_room(self) -> Bool {
+  every name, _ in @errands { not @is_at_room(name) }
+}
+
+pub spec fn Hotel.job_of(self, name: Name) -> Job? { @errands.get(name)?.job }
+
+// Each guest either has the job that they had, or is in the lobby, and the events pay just its tip.
+pub spec fn Hotel.accounts_for_jobs(self, events: [Event], next: Hotel) -> Bool {
+  every name: Name {
+    (next.is_in_lobby(name) or next.job_of(name) == @job_of(name))
+      and tips_in(events, name) == @tip_earned(name, next)
+  }
+}
+
+// The tip for the guest's job, if they no longer have it.
+pub spec fn Hotel.tip_earned(self, name: Name, next: Hotel) -> Int {
+  if @job_of(name) is some(job) and next.is_in_lobby(name) { job.tip } else { 0 }
+}
+
+pub spec fn tips_in(events: [Event], name: Name) -> Int { events.sum(event => tip_in(event, name)) }
+
+pub spec fn tip_in(event: Event, name: Name) -> Int {
+  if event is :delivered(courier, job) and courier == name { job.tip } else { 0 }
+}
