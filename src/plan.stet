@@ -22,8 +22,9 @@ pub const drawing = """
   +-------------------------------------------------------+
   """
 
-// A delivery ends at the room's doormat. `tip` is the least that it pays, in dollars.
-pub data Room { number: Int, mat: Square, tip: Int }
+// A delivery ends at the room's doormat. `tip` is the least that it pays, in dollars. Guests
+// enter along the south wall, so a mat there could be reached without a move to notice it.
+pub data Room { number: Int, mat: Square, tip: Int } where mat.y < grid.height - 1
 
 pub const rooms: List<Room> = [
   Room { number: 101, mat: Square { x: 0, y: 4 }, tip: 3 },

@@ -14,6 +14,8 @@ import ./plan
 pub shared port Shared = SharedState<State>
 
 pub type State { pub guests: Guests = Guests(), hotel: Hotel, board: Board }
+  // Whatever brought a guest and their suitcase to the room, the delivery has been noticed.
+  claim @hotel.nobody_is_at_their_room()
 
 fn State.visit_tables(edit self, edit visitor: Visitor) { @guests.visit_tables(edit visitor) }
 
@@ -28,6 +30,13 @@ pub fn State.check_out(edit self, name: Name) {
 
 // Carries out a guest's command, and returns the reply.
 pub fn State.run(edit self, edit tx: Tx, name: Name, command: Command) -> Text {
+  // A job that's given up pays nothing, and costs nothing.
+  claim if command is :give_up {
+    @guests.has_same_earnings(old @guests)
+  } else {
+    (old self).pays_for_finished_jobs(self)
+  }
+
   match command {
     :act(action) => @act(edit tx, name, action)
     :jobs => @list_jobs()
@@ -46,6 +55,7 @@ pub fn State.run(edit self, edit tx: Tx, name: Name, command: Command) -> Text {
 }
 
 fn State.act(edit self, edit tx: Tx, name: Name, action: Action) -> Text {
+  claim (old self).pays_for_finished_jobs(self)
   claim if action is :preview(_) { identical(self, old self) }
 
   if @hotel.is_in_lobby(name) { return status(@hotel, name) }
@@ -93,11 +103,30 @@ fn State.preview(self, name: Name, path: [Direction]) -> Text {
   "If you did that now:\n{recount(imagined, report, name)}\nThat was a preview. Nothing has moved."
 }
 
-pub fn State.run_motors(edit self, edit tx: Tx) { @settle(edit tx, @hotel.run_motors(), none) }
+pub fn State.run_motors(edit self, edit tx: Tx) {
+  claim (old self).pays_for_finished_jobs(self)
+
+  @settle(edit tx, @hotel.run_motors(), none)
+}
+
+// Each guest whose job has ended has been paid its tip, once, and nobody else has been paid.
+spec fn State.pays_for_finished_jobs(self, next: State) -> Bool {
+  every name: Name {
+    next.guests.earnings(name) == @guests.earnings(name) + @hotel.tip_earned(name, next.hotel)
+  }
+}
 
 // Pays the tips, and tells each guest what has happened to them. The actor reads it in their reply.
 fn State.settle(edit self, edit tx: Tx, events: [Event], actor: Name?) {
-  for event in events {
+  claim every name: Name {
+    @guests.earnings(name) == (old @guests).earnings(name) + hotel.tips_in(events, name)
+  }
+
+  for done, event in events {
+    invariant every name: Name {
+      @guests.earnings(name) == (old @guests).earnings(name) + hotel.tips_in(events[..done], name)
+    }
+
     if event is :delivered(courier, job) { @guests.tip(courier, job.tip) }
     if narration.concerns(event) is some(name) and name != actor {
       @guests.tell(edit tx, name, narration.of_event(event, name))
