@@ -26,6 +26,8 @@ pub fn Guests.check_in(edit self, name: Name) -> Bool {
 
 pub fn Guests.check_out(edit self, name: Name) { @rows.remove(name) }
 
+pub spec fn Guests.has(self, name: Name) -> Bool { @rows.has(name) }
+
 pub fn Guests.names(self) -> List<Name> { @rows.keys().sorted() }
 
 pub fn Guests.tips(self, name: Name) -> Int { @rows.at(name).tips }

@@ -1,5 +1,7 @@
 // The state that all connections share, and what each command does to it. A change runs on a draft,
 // so if it panics, the state stays as it was and the other connections carry on.
+part promises
+
 import shared_state { SharedState, Tx, Visitor }
 import ./commands { Action, Command }
 import ./grid { Direction }
@@ -24,12 +26,28 @@ pub fn new(seed: Int) -> SharedState<State> {
 }
 
 pub fn State.check_out(edit self, name: Name) {
+  claim never panics except [shared_state.Table.remove]
+  claim @hotel.is_in_lobby(name) and not @guests.has(name)
+
   @hotel.return_to_lobby(name)
   @guests.check_out(name)
 }
 
+// All that a connection does for one line. News from before the command goes ahead of its reply.
+pub fn State.answer(edit self, edit tx: Tx, name: Name, command: Command) -> Text {
+  news = @guests.take_news(name)
+  news + @run(edit tx, name, command)
+}
+
 // Carries out a guest's command, and returns the reply.
-pub fn State.run(edit self, edit tx: Tx, name: Name, command: Command) -> Text {
+fn State.run(edit self, edit tx: Tx, name: Name, command: Command) -> Text {
+  claim if command is :act(:preview(_)) { identical(self, old self) and identical(tx, old tx) }
+  claim if command is :give_up {
+    every other: Name {
+      @hotel.job_of(other) == if other == name { none } else { (old @hotel).job_of(other) }
+    }
+  }
+
   // A job that's given up pays nothing, and costs nothing.
   claim if command is :give_up {
     @guests.has_same_earnings(old @guests)
@@ -56,7 +74,7 @@ pub fn State.run(edit self, edit tx: Tx, name: Name, command: Command) -> Text {
 
 fn State.act(edit self, edit tx: Tx, name: Name, action: Action) -> Text {
   claim (old self).pays_for_finished_jobs(self)
-  claim if action is :preview(_) { identical(self, old self) }
+  claim if action is :preview(_) { identical(self, old self) and identical(tx, old tx) }
 
   if @hotel.is_in_lobby(name) { return status(@hotel, name) }
   match action {
@@ -189,6 +207,7 @@ fn State.replace_job(edit self, edit tx: Tx, position: Size) {
 }
 
 fn State.give_up(edit self, name: Name) -> Text {
+  claim never panics
   claim @hotel.is_in_lobby(name)
 
   if @hotel.is_in_lobby(name) { return "You're in the lobby already." }

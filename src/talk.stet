@@ -48,12 +48,7 @@ pub fn handle_connection(edit connection: Connection) {
       continue
     }
 
-    // News from before the command goes out ahead of its reply.
-    answer = shared_state.change(Shared, (state, tx) => {
-      news = state.guests.take_news(stay.name)
-      news + state.run(edit tx, stay.name, command)
-    })
-
+    answer = shared_state.change(Shared, (state, tx) => state.answer(edit tx, stay.name, command))
     reply(edit connection, answer)
     if command is :quit { return }
   }
