@@ -43,6 +43,19 @@ pub type Refusal = has_a_job | entrances_full
 
 // Brings a guest and their suitcase in from the lobby.
 pub fn Hotel.enter(edit self, name: Name, job: Job) fails Refusal {
+  claim never panics
+  claim succeeds == ((old self).is_in_lobby(name) and (old self).has_a_way_in())
+  claim if fails { identical(self, old self) }
+  claim if succeeds { @errands.get(name) == Errand { job } }
+  claim if succeeds {
+    @floor.places.get(:guest(name)) is some(guest)
+      and @floor.places.get(:suitcase(name)) is some(suitcase)
+      and (old self).is_way_in(guest, suitcase)
+  }
+
+  // No door turns, and whatever was on the floor stays where it was.
+  claim @floor.thins_into(old @floor)
+
   if not @is_in_lobby(name) { fail Refusal.has_a_job }
   (square, beside) = @entrance() else fail Refusal.entrances_full
 
@@ -56,11 +69,26 @@ pub fn Hotel.enter(edit self, name: Name, job: Job) fails Refusal {
 
 // Finds two free squares along the south wall with no wing between them, near the middle.
 fn Hotel.entrance(self) -> (Square, Square)? {
+  claim if result is some((a, b)) { @is_way_in(a, b) } else { not @has_a_way_in() }
+
   y = grid.height - 1
   List
     .filled_by(grid.width - 1, x => (Square { x, y }, Square { x: x + 1, y }))
     .filter(((a, b)) => @floor.is_free(a) and @floor.is_free(b) and @floor.is_within_reach(a, b))
     .min_by(((_, b)) => (b.x - grid.width / 2).abs())
+}
+
+pub spec fn Hotel.has_a_way_in(self) -> Bool {
+  y = grid.height - 1
+  any x in 0..grid.width - 1 { @is_way_in(Square { x, y }, Square { x: x + 1, y }) }
+}
+
+spec fn Hotel.is_way_in(self, a: Square, b: Square) -> Bool {
+  a.y == grid.height - 1
+    and b.y == a.y
+    and @floor.is_free(a)
+    and @floor.is_free(b)
+    and @floor.is_open(a, b)
 }
 
 // Ends the guest's job, if they have one.

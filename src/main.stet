@@ -6,12 +6,30 @@ import net
 import tasks
 import server/listener
 import ./clockwork
+import ./floor
+import ./guests
+import ./hotel
 import ./state { Shared }
 import ./talk
 
 data Options is cli.Cli {
   listen: net.Address,  // where players connect
 }
+
+// Nothing else moves a guest, turns a door, ends a job or pays a tip, so no command gets past the
+// claims of these functions.
+claim never uses floor.Floor.put except [floor.Floor.new, hotel.Hotel.enter]
+claim never uses floor.Floor.walk except [hotel.Hotel.step]
+claim never uses floor.Floor.turn except [hotel.Hotel.turn]
+claim never uses hotel.Hotel.turn except [hotel.Hotel.step, hotel.Hotel.run_motors]
+
+claim never uses floor.Floor.leave except [
+  hotel.Hotel.deliver,
+  state.State.give_up,
+  state.State.check_out,
+]
+
+claim never uses guests.Guests.tip except [state.State.run, state.State.run_motors]
 
 // The exit code is 2 for a bad option, and 1 for any other failure.
 fn main() {

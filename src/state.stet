@@ -183,6 +183,15 @@ fn State.list_guests(self) -> Text {
 fn State.list_jobs(self) -> Text { @board.jobs.map(job => "{job}").join("\n") }
 
 fn State.take_job(edit self, edit tx: Tx, name: Name, number: Int?) -> Text {
+  // A guest in the lobby gets the job that they ask for, unless every way in is crowded.
+  claim if (old @hotel).is_in_lobby(name) and (old @hotel).has_a_way_in() {
+    every position, job in old @board.jobs {
+      if number == job.number or (number is none and position == 0) {
+        @hotel.job_of(name) == job and every posted in @board.jobs { posted.number != job.number }
+      }
+    }
+  }
+
   position = @board.jobs.find_where(job => number is none or number == job.number)
     else return "That job isn't on the board. Type 'jobs' to see which are."
   job = @board.jobs[position]
