@@ -65,6 +65,16 @@ fn Hotel.step(edit self, name: Name, direction: Direction) -> List<Event> fails 
     every event in result { event is not :delivered(_, _) }
   }
 
+  // A guest is left leaning just when their push on a heavy door is stopped.
+  spec wing = (old @floor).wing((old self).square_of(name), direction)
+  spec is_heavy = wing is some(side) and (old @floor).doors.get(side.pivot)?.group.drive == :heavy
+  claim @lean_of(name) == if fails and is_heavy { wing } else { none }
+  claim if fails or wing is none {
+    every other: Name {
+      other == name or @lean_of(other) == (old self).lean_of(other)
+    }
+  }
+
   @errands[name].lean = none
   @floor.walk(name, direction, @errands[name].is_towing) catch obstacle {
     match obstacle {
@@ -89,6 +99,14 @@ fn Hotel.push(edit self, name: Name, side: Side) -> List<Event> fails Stop {
   claim every other: Name { @job_of(other) == (old self).job_of(other) }
   claim if succeeds {
     every event in result { event is not :delivered(_, _) }
+  }
+
+  spec is_heavy = (old @floor).doors.get(side.pivot)?.group.drive == :heavy
+  claim if succeeds { @lean_of(name) is none }
+  claim if fails {
+    every other: Name {
+      @lean_of(other) == if other == name and is_heavy { side } else { (old self).lean_of(other) }
+    }
   }
 
   door = @floor.doors[side.pivot]
@@ -198,12 +216,27 @@ fn Hotel.turn(edit self, turn: Turn, pusher: Name?) -> List<Event> fails Jam {
     every event in result { event is not :delivered(_, _) }
   }
 
+  // A guest stops leaning just when they, or their wing, are taken away.
+  claim if succeeds {
+    every name, errand in old @errands {
+      stays = errand.lean is some(side)
+        and (old @floor).doors.get(side.pivot)?.group != turn.group
+        and @floor.places.get(:guest(name)) == (old @floor).places.get(:guest(name))
+      @lean_of(name) == if stays { errand.lean } else { none }
+    }
+  }
+
   before = @floor.places
   @floor.turn(turn)
   moved = @floor.places.filter((thing, square) => square != before[thing])
 
-  // A guest stops leaning when they, or their wing, are taken away.
   for name, edit errand in @errands {
+    invariant every other, seen in @errands {
+      if (old self).lean_of(other) is some(side) and seen.lean is none {
+        moved.has(:guest(other)) or @floor.doors.get(side.pivot)?.group == turn.group
+      }
+    }
+
     invariant every other, seen in @errands {
       if not _rest.has(other) and seen.lean is some(side) {
         not moved.has(:guest(other)) and @floor.doors.get(side.pivot)?.group != turn.group
