@@ -1,5 +1,5 @@
 import ./grid { Pivot, Square }
-import ./sketches { anns_suitcase, bo }
+import ./sketches { anns_suitcase, bo, sketch }
 
 const b2 = Square { x: 1, y: 1 }
 
@@ -22,3 +22,22 @@ expect of_stop(:motor_driven(middle_door), "Ann") == "Door d2:e3 only turns by i
 
 expect of_stop(:too_heavy(middle_door, "Bo"), "Ann")
   == "Door d2:e3 is too heavy for one, and Bo is shoving against you."
+
+expect of_stop(:occupied(anns_suitcase), "Bo") == "You bump into Ann's suitcase."
+
+expect of_wedge_refusal(:already_wedged(middle_door, "Bo"), "Ann")
+  == "There's no need. Door d2:e3 is held by Bo's wedge."
+
+test "the machinery gives each door's spin, and what jams a motor" {
+  sketched = sketch("""
+    +--------------------------------------------
+    | . |###  .   .   .   .   .   .   .   .   .
+    |   M       1       1       o       H       H
+    """)
+  expect of_machinery(sketched, "Ann").lines()[1..] == [
+    "1  c1:d2 clockwise, e1:f2 counterclockwise",
+    "H  i1:j2 clockwise, k1:l2 counterclockwise (takes two)",
+    "M  a1:b2 clockwise, by motor",
+    "   Jammed! Door a1:b2 can't shift the trunk at b1.",
+  ]
+}

@@ -129,3 +129,25 @@ test "the tip goes to the guest with the job, whoever pushed" {
   expect state.guests.tips("Bo") == job.tip and state.guests.tips("Ann") == 0
   expect state.guests.take_news("Bo").starts_with("* Delivered!")
 }
+
+test "a guest hears where a stranger has swept their suitcase, ahead of their next reply" {
+  var state = opening_day(1, ["Ann", "Bo"]), tx = Tx.for_test()
+  state.settle(edit tx, [:carried("Ann", :suitcase("Bo"), Square { x: 1, y: 2 })], "Ann")
+  expect state.answer(edit tx, "Bo", :say("Hey"))
+    == "* Ann's push carries your suitcase to b3.\nYou say: Hey"
+}
+
+test "the best tipped guest is listed first, and ties go by name" {
+  var state = opening_day(1, ["Bo", "Cy", "Ann"])
+  state.guests.tip("Cy", 3)
+  expect state.obey("Bo", :who).lines().map(line => line.cut(' ').0) == ["Cy", "Ann", "Bo"]
+}
+
+test "a guest is told whether their suitcase will follow" {
+  var state = opening_day(1, ["Ann"])
+  expect state.obey("Ann", :take_job(none)).ends_with("Your suitcase is in tow at h8.")
+  _ = state.obey("Ann", :act(:drop))
+  expect state.obey("Ann", :act(:go([:west]))).ends_with("Your suitcase is dropped at h8.")
+  _ = state.obey("Ann", :act(:grab))
+  expect state.obey("Ann", :look).ends_with("You're at f8. Your suitcase is out of reach at h8.")
+}
