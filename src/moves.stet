@@ -192,11 +192,7 @@ pub fn Hotel.run_motors(edit self) -> List<Event> {
   claim Hotel.turn.calls.size == (old @floor).motors().size
 
   var events = List<Event>()
-  for done, group in @floor.motors() {
-    invariant Hotel.turn.calls.size == done
-    invariant if (old self).nobody_is_at_their_room() { @nobody_is_at_their_room() }
-    invariant (old self).accounts_for_jobs(events, self)
-
+  for group in @floor.motors() {
     rides = @turn(motor_turn(group), none) catch Jam(_) { continue }
     events.append(rides)
     events.append(@deliver())

@@ -183,6 +183,8 @@ fn State.list_guests(self) -> Text {
 fn State.list_jobs(self) -> Text { @board.jobs.map(job => "{job}").join("\n") }
 
 fn State.take_job(edit self, edit tx: Tx, name: Name, number: Int?) -> Text {
+  claim (old self).pays_for_finished_jobs(self)
+
   // A guest in the lobby gets the job that they ask for, unless every way in is crowded.
   claim if (old @hotel).is_in_lobby(name) and (old @hotel).has_a_way_in() {
     every position, job in old @board.jobs {
@@ -195,6 +197,12 @@ fn State.take_job(edit self, edit tx: Tx, name: Name, number: Int?) -> Text {
   position = @board.jobs.find_where(job => number is none or number == job.number)
     else return "That job isn't on the board. Type 'jobs' to see which are."
   job = @board.jobs[position]
+
+  // No other job on the board fits what was asked for.
+  prove every at, posted in @board.jobs {
+    if number == posted.number or (number is none and at == 0) { at == position }
+  }
+
   @hotel.enter(name, job) catch refusal {
     return match refusal {
       :has_a_job => "You have a job already. Deliver it, or 'give up'."
@@ -209,6 +217,10 @@ fn State.take_job(edit self, edit tx: Tx, name: Name, number: Int?) -> Text {
 pub fn State.replace_oldest_job(edit self, edit tx: Tx) { @replace_job(edit tx, 0) }
 
 fn State.replace_job(edit self, edit tx: Tx, position: Size) {
+  proved require position < @board.jobs.size
+  claim @guests.has_same_earnings(old @guests)
+  claim every job in @board.jobs { job.number != (old @board.jobs)[position].number }
+
   job = @board.replace(position)
   for name in @guests.names() {
     if @hotel.is_in_lobby(name) { @guests.tell(edit tx, name, "New on the board! {job}") }
