@@ -13,6 +13,7 @@
 5. However stuck I am, giving up my job takes me back to the lobby.
 6. A preview changes nothing, and shows just what the move would do if I made it now.
 7. The lobby always has a job for me, and I'm tipped once, when my suitcase and I both reach the room.
+8. My suitcase and I are on the floor exactly when I have a job, and I only lean on a wing that's beside me.
 
 ## Other rules
 - The lobby is off the floor, and has room for everyone. A delivery takes the guest back there.

@@ -53,25 +53,36 @@ Each reply ends with an empty line. News arrives between replies, on lines that 
 ## What's proved and what's tested
 
 Proved, for any layout of doors and any crowd:
-- Two guests or pieces of luggage are never on the same square.
-- A turn moves every door of its group and no other, or else it jams and no door, guest or luggage moves.
-- A turn jams exactly when a wedge, a trunk or a collision is in its way, and the cause that it gives is really there.
-- A step or a turn never takes anything through a wing, or makes it appear or vanish. A step is only refused for something that's really in the way.
-- Giving up always puts you in the lobby, and takes your suitcase and your wedge off the floor.
-- A preview changes nothing.
-- The board is always full, and a job that's taken down is no longer on it.
+- **Squares.** Two guests or pieces of luggage are never on the same square. A step or a turn never takes anything through a wing, or makes it appear or vanish.
+- **Steps.** A step moves you, and at most your own suitcase or a trunk that you step into. It's only refused for the outside wall, another guest or their suitcase. A path is followed in order, until it ends, a step is stopped or you deliver.
+- **Pushes.** A push with nothing in its way turns that door the way that you pushed it, and takes you along. A heavy door needs a second guest shoving the same way, and a door with a motor can't be pushed. You only lean on a wing that's beside you, until you try another step, are swept away or leave, or it turns.
+- **Turns.** A turn moves every door of its group and no other, or else it jams and no door, guest or luggage moves. It jams exactly when a wedge, a trunk or a collision is in its way, and the cause that it gives is really there. Each time the motors run, each is tried once, clockwise.
+- **Wedges.** You have one wedge at most. Moving it, taking it back, having it kicked out or leaving disturbs nobody else's.
+- **Jobs.** The board is always full. From the lobby you get the job that you ask for, unless every way in is crowded, and it then comes off the board. You and your suitcase are on the floor exactly when you have a job.
+- **Deliveries.** After each step and each motor's turn, whoever caused it, just those guests who have reached their room with their suitcase deliver. Each is tipped once, by their job's amount, and no command or motor changes tips in any other way.
+- **Giving up** always puts a checked-in guest in the lobby, and takes their suitcase and their wedge off the floor. Nothing in the command can panic, which would undo it. It costs nothing, and ends nobody else's job.
+- **A preview** changes nothing, sends nobody news, and reads just as the move does if you make it before anything else changes.
+
+The proofs begin at a command that has been read, and end at the new state and at what happened, such
+as a jam's cause, before it's put into words. The ones on giving up and previews cover the whole
+command, and those on deliveries and tips cover every command. Those on steps, pushes, wedges and
+taking a job begin at the function that the command calls. Moving and the motors are also proved not
+to panic, but paying the tips and writing the reply aren't. A panic there would undo that command
+and end that connection, or skip that beat of the motors.
 
 Only tested:
-- That a push asks for the right turn, including who counts toward a shove, and the motors' timing.
-- That a preview reads the same as the move, that a suitcase is towed, and that a delivery is noticed and tipped once.
+- Reading commands, handing each to the right function, and reading the doors and gears from the plan.
+- The map, the wording of replies, which moves a push reports, and who hears what news.
+- That a wedge is named first among several causes of a jam.
+- The timing of the motors and of new jobs.
 - That a lone guest can deliver to every room, over one long run of jobs.
-- Reading commands, the map, the wording of jams and news, races between guests, and 500 guests at once.
+- That a guest is checked in for just as long as they're connected, races between guests, the limits on lines and news, and 500 guests at once.
 
-Checked at run time: that the plan doesn't link two doors that share a square, at startup, and that
-the squares a guest enters on from the lobby are free.
+Checked at run time: that the plan doesn't link two doors that share a square, at startup.
 
 ## The code
 
 In src/, `grid`, `doors`, `floor` and `turns` are the mechanics, and `plan` is a drawing of the hotel.
-`hotel`, `moves`, `wedging` and `jobs` are the rules of play. `state` carries out each command,
-`picture` and `narration` show the result, and `talk` handles a connection.
+`hotel`, `moves`, `deliveries`, `wedging` and `jobs` are the rules of play. `state` carries out each
+command, `picture` and `narration` show the result, and `talk` handles a connection. `outcomes` and
+`promises` are only for proofs: they say what a move has to do, and what holds of a whole command.
