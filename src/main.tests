@@ -2,6 +2,7 @@
 // race can be repeated.
 import tasks
 import server/scenarios { checkpoint, close, send_sigterm, wait, write_bytes }
+import ./blueprint
 
 with scenarios
 
@@ -228,5 +229,37 @@ test "two guests meet at the heavy doors and shove together" {
     expect send("Ann", "ne")
       .contains("g3:h4 turns counterclockwise, and its gears turn d4:e5, j4:k5.")
     expect receive("Bo") == "* Ann's push carries you to d4."
+  })
+}
+
+// The map that the guest is shown, as a blueprint.
+fn look_around(name: Str) -> Text {
+  rows = send(name, "look").lines().filter(line => not line.starts_with("* "))
+  rows[1..].map(row => row[2..]).join("\n")
+}
+
+fn trunks_in(drawing: Str) -> Text {
+  blueprint.find(drawing, '#').map(square => "{square}").join(" ")
+}
+
+// This takes all three trunks to the northeast corner, where they jam every door that leads to them
+// or to rooms 202 and 304.
+const barricade = """
+  nwwwnnwnnwwsssseeenwnnnwsswssseeeenneswneswnesswwnnwnwwsseeenwnwswsseeeennesswnwes
+  wneenwwwnwwsseseeeenwwseenwwseennwsenwseewwneeseeswwwneeeswwwneeeswwneeeeswwwneees
+  ewwwneeeeswwwneeesenswwwwneeenesswwwnwnwnnnnneesssesssesennwwwseeenwsnnwnwnnesssss
+  seennnnwwssssennweennwnwsssesnnwsssennnnnnwssssenennnnwwssssseennnwssenwwnnwsseenn
+  eswwwnneeseswneswswnnenwwsseensswnnneswnessenwwswnesewwnenesessswnnwwnneeswnese
+  """
+
+test "a guest can't leave rooms walled off for good" {
+  with_server(() => {
+    check_in("Bo")
+    start_jobs(["Ann"])
+    _ = send("Ann", "drop\n{barricade}\nquit")
+    wait(1s)
+    expect trunks_in(look_around("Bo")) == "l1 m2 m3"
+    wait(2m)
+    expect trunks_in(look_around("Bo")) == "c3 k3 e6"
   })
 }
