@@ -1,8 +1,12 @@
 // These tests run the real main on a simulated network and clock, so a wait takes no time and a
 // race can be repeated.
+import random
 import tasks
 import server/scenarios { checkpoint, close, send_sigterm, wait, write_bytes }
 import ./blueprint
+import ./doors { Door }
+import ./grid { Direction, Pivot }
+import ./plan
 
 with scenarios
 
@@ -261,5 +265,28 @@ test "a guest can't leave rooms walled off for good" {
     expect trunks_in(look_around("Bo")) == "l1 m2 m3"
     wait(2m)
     expect trunks_in(look_around("Bo")) == "c3 k3 e6"
+  })
+}
+
+// The motors are left out, since they turn with nobody's help.
+fn layout(drawing: Str) -> (Text, Map<Pivot, Door>) {
+  all = blueprint.read_doors(drawing)
+  (trunks_in(drawing), all.filter((_, door) => door.group.drive is not :motor))
+}
+
+// state.tests shows that every room can be reached in that layout.
+test "whatever guests do, the floor is as on opening day two minutes after they've left it" {
+  var rng = random.new(each(0..8))
+  steps = List.filled_by(100, _ => Direction.all[rng.below(4)].name)
+  with_server(() => {
+    start_jobs(["Ann", "Bo"])
+    _ = send("Ann", steps[..50].join("\n"))
+    _ = send("Bo", steps[50..].join("\n"))
+    wait(10s)
+    close("Ann")
+    _ = send("Bo", "give up")
+    expect layout(look_around("Bo")) != layout(plan.drawing)
+    wait(2m)
+    expect layout(look_around("Bo")) == layout(plan.drawing)
   })
 }

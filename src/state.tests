@@ -105,6 +105,12 @@ fn find_route(start: Hotel) -> List<Action>? {
   }
 }
 
+test "on opening day, a lone guest can reach any room" {
+  var start = Hotel(plan.drawing)
+  start.enter("Ann", jobs.Job { number: 1, contents: "bees", room: each(plan.rooms), tip: 7 })
+  expect find_route(start) is not none
+}
+
 test "a lone guest can deliver job after job, to every room, and is tipped once for each" {
   set_time_limit(120s)
   var state = opening_day(1, ["Ann", "Bo"]), tx = Tx.for_test(), earned = 0, rooms = Set<Int>()
