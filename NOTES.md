@@ -1,6 +1,7 @@
 # Notes
 
 ## Open questions
+- How should a walled-off room be reopened? Trunks can be left where they jam every door that leads to them. For now the floor is put back only when it's empty, so in a busy hotel everyone has to wait in the lobby for that. Porters could instead move trunks during play, but luggage would then pass through wings.
 - Should tips outlast a connection? SPEC.md has no accounts and saves nothing, so for now a guest's name and tips last until they disconnect, and a restart resets the hotel.
 - What is a coordinated shove? Here it's two guests pushing the heavy doors the same way, which one guest can't turn.
 - Is the outside wall a wing too? Here it's the one wall that stays put.

@@ -37,6 +37,8 @@ hands, so go back for it or have a wing sweep it along. Get either of you onto y
 | `X` | A wedged door, which holds its whole group. |
 | `###` | A lost trunk, which jams any wing that meets it. Step into it to change places with it. |
 
+Every two minutes, if nobody is out on a job, the doors and trunks are put back as they began.
+
 | Command | |
 |-|-|
 | `jobs`, `take`, `take 3` | Read the board, and take the oldest job or the one that you name. |

@@ -1,15 +1,17 @@
-// What the hotel does by itself: its motors turn, and its lobby posts new jobs.
+// What the hotel does by itself: it runs its motors, posts new jobs and tidies its floor.
 import shared_state { Tx }
 import tasks
 import ./state { Shared, State }
 
 const motor_period = 5s
 const job_period = 2m
+const tidy_period = 2m
 
 pub fn run() {
   _ = tasks.all(
     () => repeat(motor_period, State.run_motors),
     () => repeat(job_period, State.replace_oldest_job),
+    () => repeat(tidy_period, (state, _) => state.tidy_if_empty()),
   )
 }
 

@@ -18,6 +18,7 @@ data Options is cli.Cli {
 
 // Nothing else moves a guest, turns a door, ends a job or pays a tip, so no command gets past the
 // claims of these functions.
+claim never uses floor.Floor.new except [state.new, state.State.tidy_if_empty]
 claim never uses floor.Floor.put except [floor.Floor.new, hotel.Hotel.enter]
 claim never uses floor.Floor.walk except [hotel.Hotel.step]
 claim never uses floor.Floor.turn except [hotel.Hotel.turn]

@@ -290,3 +290,13 @@ test "whatever guests do, the floor is as on opening day two minutes after they'
     expect layout(look_around("Bo")) == layout(plan.drawing)
   })
 }
+
+test "the floor isn't tidied around a guest" {
+  with_server(() => {
+    start_jobs(["Ann"])
+    _ = send("Ann", "wwnwn")
+    before = layout(look_around("Ann"))
+    wait(5m)
+    expect layout(look_around("Ann")) == before and before != layout(plan.drawing)
+  })
+}

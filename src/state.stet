@@ -127,6 +127,16 @@ pub fn State.run_motors(edit self, edit tx: Tx) {
   @settle(edit tx, @hotel.run_motors(), none)
 }
 
+// Trunks can be left where they jam every door that leads to them, which no guest can undo.
+pub fn State.tidy_if_empty(edit self) {
+  // Nothing shifts around a guest, and nobody loses a job or a tip.
+  claim every name: Name { (old @hotel).is_in_lobby(name) or identical(self, old self) }
+
+  claim identical(@guests, old @guests) and identical(@board, old @board)
+
+  if @hotel.errands.is_empty() { @hotel = Hotel(plan.drawing) }
+}
+
 // Each guest whose job has ended has been paid its tip, once, and nobody else has been paid.
 spec fn State.pays_for_finished_jobs(self, next: State) -> Bool {
   every name: Name {
