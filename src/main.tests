@@ -223,6 +223,13 @@ test "a flood of lines is slowed, and none is lost" {
   })
 }
 
+test "a flood of lines that are too long is slowed" {
+  with_server(() => {
+    check_in("Ann")
+    expect send("Ann", "{"x".repeat(257)}\n".repeat(100)).count("256 bytes at most") <= 65
+  })
+}
+
 test "two guests meet at the heavy doors and shove together" {
   with_server(() => {
     start_jobs(["Ann", "Bo"])
