@@ -230,6 +230,26 @@ test "a flood of lines that are too long is slowed" {
   })
 }
 
+test "the pace holds for any mix of lines, with a name or without" {
+  var rng = random.new(each(0..3))
+  has_name = each(false, true)
+  var kinds: List<Text> = ["", "Bo", "give up", "take 1", "p nn", "say hi", "no such thing"]
+  if has_name { kinds.push("x".repeat(257)) }  // As a name, it would end the connection.
+  lines = List.filled_by(100, _ => kinds[rng.below(kinds.size)])
+  with_server(() => {
+    check_in("Bo")
+    if has_name { check_in("Ann") } else { _ = receive("Ann") }
+    since = checkpoint()
+    replies = scenarios.write_bytes_until("Ann", "{lines.join("\n")}\n", 20s, so_far => {
+      so_far.bytes().utf8_lossy().count("\n\n") == 100
+    })
+
+    expect replies.bytes().utf8_lossy().count("\n\n") == 100
+    elapsed_ms = checkpoint().at - since.at
+    expect elapsed_ms >= 5000
+  })
+}
+
 test "two guests meet at the heavy doors and shove together" {
   with_server(() => {
     start_jobs(["Ann", "Bo"])
