@@ -37,12 +37,17 @@ fn check_out(name: Name) {
 }
 
 pub fn handle_connection(edit connection: Connection) {
-  stay = check_in(edit connection)
-  reply(edit connection, "Welcome, {stay.name}. {introduction}")
   var allowance = Bucket.full(pace, Clock.monotonic())
+  stay = check_in(edit connection, edit allowance)
+  reply(edit connection, "Welcome, {stay.name}. {introduction}")
   loop {
     keep_pace(edit connection, edit allowance)
-    line = next_line(edit connection, stay.name)
+    line = next_line(edit connection, stay.name) catch :too_long {
+      connection.skip_line()
+      reply(edit connection, "A line can have {max_line_size} bytes at most.")
+      continue
+    }
+
     command = commands.parse(line) else {
       reply(edit connection, "I beg your pardon? Type 'help' for the commands.")
       continue
@@ -64,9 +69,10 @@ fn keep_pace(edit connection: Connection, edit allowance: Bucket) {
 // An empty line ends each reply.
 fn reply(edit connection: Connection, text: Str) { connection.send("{text}\n\n") }
 
-fn check_in(edit connection: Connection) -> Stay {
+fn check_in(edit connection: Connection, edit allowance: Bucket) -> Stay {
   reply(edit connection, "This is the Revolving Door Hotel. What name, please?")
   loop {
+    keep_pace(edit connection, edit allowance)
     connection.mark_idle()
     name = names.parse(connection.read_line(max_line_size).utf8_lossy()) else {
       reply(edit connection, "A name is 1 to 16 letters from A to Z. What name, please?")
@@ -89,16 +95,7 @@ fn next_line(edit connection: Connection, name: Name) -> Text {
     }
 
     connection.mark_idle()
-    line = connection.read_line_or(
-      max_line_size,
-      guests.bell(name),
-      () => has_news(name),
-    ) catch :too_long {
-      connection.skip_line()
-      reply(edit connection, "A line can have {max_line_size} bytes at most.")
-      continue
-    }
-
+    line = connection.read_line_or(max_line_size, guests.bell(name), () => has_news(name))
     if line is some(bytes) { return bytes.utf8_lossy() }
   }
 }
