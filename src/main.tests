@@ -250,6 +250,21 @@ test "the pace holds for any mix of lines, with a name or without" {
   })
 }
 
+test "a guest can't drown out the others by reconnecting" {
+  with_server(() => {
+    check_in("Ann")
+    since = checkpoint()
+    for _ in 0..4 {
+      visit = "Spam\n{"say hi\n".repeat(48)}quit\n"
+      _ = scenarios.write_bytes_until("Spam", visit, 20s, so_far => so_far.is_closed())
+      close("Spam")
+    }
+
+    elapsed_ms = checkpoint().at - since.at
+    expect receive("Ann").count("Spam says") <= 50 + elapsed_ms / 100
+  })
+}
+
 test "two guests meet at the heavy doors and shove together" {
   with_server(() => {
     start_jobs(["Ann", "Bo"])
