@@ -251,17 +251,22 @@ test "the pace holds for any mix of lines, with a name or without" {
 }
 
 test "a guest can't drown out the others by reconnecting" {
+  lines_per_visit = each(1, 10, 48, 70)
+  aliases = each(["Bo", "Bo"], ["Bo", "Cy"])
+  visits = 100.ceil_div(lines_per_visit)
   with_server(() => {
     check_in("Ann")
     since = checkpoint()
-    for _ in 0..4 {
-      visit = "Spam\n{"say hi\n".repeat(48)}quit\n"
-      _ = scenarios.write_bytes_until("Spam", visit, 20s, so_far => so_far.is_closed())
-      close("Spam")
+    for visit in 0..visits {
+      lines = "{aliases[visit % 2]}\n{"say hi\n".repeat(lines_per_visit)}quit\n"
+      _ = scenarios.write_bytes_until("script", lines, 20s, so_far => so_far.is_closed())
+      close("script")
     }
 
     elapsed_ms = checkpoint().at - since.at
-    expect receive("Ann").count("Spam says") <= 50 + elapsed_ms / 100
+    heard = receive("Ann").count("says: hi")
+    expect heard == visits * lines_per_visit
+    expect heard <= 50 + elapsed_ms / 100
   })
 }
 
