@@ -29,6 +29,6 @@
 - A jammed motor tries again at each beat.
 - Each guest has one wedge, which comes out when they use it elsewhere or return to the lobby.
 - A name is 1 to 16 letters, in any case, and belongs to one connection at a time. Disconnecting gives up the job.
-- The server takes 500 connections, and lines of 256 bytes. After a burst of 50 lines of any kind, a connection is slowed to 10 a second.
+- The server takes 500 connections, and lines of 256 bytes. A connection is slowed to 10 lines a second, of any kind. It can save up a burst of 50, but doesn't start with one.
 - A guest who types nothing for 15 minutes is checked out, so that they don't block the way for good.
 - A guest with over 16 KB of news waiting misses the rest, and is told so.

@@ -216,6 +216,7 @@ test "of two who step onto one square at once, one gets there" {
 test "a flood of lines is slowed, and none is lost" {
   with_server(() => {
     check_in("Ann")
+    wait(5s)  // She saves up a whole burst.
     early = send("Ann", "say hi\n".repeat(99) + "say hi").count("You say")
     expect 50 <= early <= 65
     wait(5s)
@@ -239,6 +240,7 @@ test "the pace holds for any mix of lines, with a name or without" {
   with_server(() => {
     check_in("Bo")
     if has_name { check_in("Ann") } else { _ = receive("Ann") }
+    wait(5s)  // She saves up a whole burst.
     since = checkpoint()
     replies = scenarios.write_bytes_until("Ann", "{lines.join("\n")}\n", 20s, so_far => {
       so_far.bytes().utf8_lossy().count("\n\n") == 100

@@ -37,7 +37,7 @@ fn check_out(name: Name) {
 }
 
 pub fn handle_connection(edit connection: Connection) {
-  var allowance = Bucket.full(pace, Clock.monotonic())
+  var allowance = first_allowance(Clock.monotonic())
   stay = check_in(edit connection, edit allowance)
   reply(edit connection, "Welcome, {stay.name}. {introduction}")
   loop {
@@ -57,6 +57,13 @@ pub fn handle_connection(edit connection: Connection) {
     reply(edit connection, answer)
     if command is :quit { return }
   }
+}
+
+// This is just one line, for the name. A burst has to be saved up, or reconnecting would renew it.
+fn first_allowance(now: MonotonicTime) -> Bucket {
+  var allowance = Bucket.full(pace, now)
+  for _ in 1..pace.burst { _ = allowance.try_take(pace, now) }
+  allowance
 }
 
 fn keep_pace(edit connection: Connection, edit allowance: Bucket) {
