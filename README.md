@@ -33,7 +33,7 @@ hands, so go back for it or have a wing sweep it along. Get either of you onto y
 | `o` | A door. Step into one of its wings, and it makes a quarter turn, sweeping along whatever its wings meet. |
 | `1` to `5` | Doors with the same digit are geared together. |
 | `H` | Heavy doors, also geared together. Push one and you lean on it, until a second guest shoves too. |
-| `M` | A motor turns this door every five seconds. It can't be pushed. |
+| `M` | A motor turns this door every five seconds, and `doors` says which way. It can't be pushed. |
 | `X` | A wedged door, which holds its whole group. |
 | `###` | A lost trunk, which jams any wing that meets it. Step into it to change places with it. |
 
@@ -58,7 +58,7 @@ Proved, for any layout of doors and any crowd:
 - **Squares.** Two guests or pieces of luggage are never on the same square. A step or a turn never takes anything through a wing, or makes it appear or vanish.
 - **Steps.** A step moves you, and at most your own suitcase or a trunk that you step into. It's only refused for the outside wall, another guest or their suitcase. A path is followed in order, until it ends, a step is stopped or you deliver.
 - **Pushes.** A push with nothing in its way turns that door the way that you pushed it, and takes you along. A heavy door needs a second guest shoving the same way, and a door with a motor can't be pushed. You only lean on a wing that's beside you, until you try another step, are swept away or leave, or it turns.
-- **Turns.** A turn moves every door of its group and no other, or else it jams and no door, guest or luggage moves. It jams exactly when a wedge, a trunk or a collision is in its way, and the cause that it gives is really there. Each time the motors run, each is tried once, clockwise.
+- **Turns.** A turn moves every door of its group and no other, or else it jams and no door, guest or luggage moves. It jams exactly when a wedge, a trunk or a collision is in its way, and the cause that it gives is really there. Each time the motors run, each is tried once, always the same way round.
 - **Wedges.** You have one wedge at most. Moving it, taking it back, having it kicked out or leaving disturbs nobody else's.
 - **Jobs.** The board is always full. From the lobby you get the job that you ask for, unless every way in is crowded, and it then comes off the board. You and your suitcase are on the floor exactly when you have a job.
 - **Deliveries.** After each step and each motor's turn, whoever caused it, just those guests who have reached their room with their suitcase deliver. Each is tipped once, by their job's amount, and no command or motor changes tips in any other way.

@@ -181,7 +181,7 @@ pub fn Hotel.run_motors(edit self) -> List<Event> {
     if (old self).nobody_is_at_their_room() { so_far.nobody_is_at_their_room() }
   }
 
-  // Each motor is tried once, clockwise, and no other door is.
+  // Each motor is tried once, and no other door is. A reversed door goes against the turn's spin.
   claim before Hotel.turn(_, turn, pusher) {
     (old @floor).motors().get(Hotel.turn.calls.size) == turn.group
       and turn.spin is :clockwise

@@ -128,6 +128,18 @@ test "a lone guest can deliver job after job, to every room, and is tipped once 
   }
 }
 
+test "a motor turns its door the way that `doors` says" {
+  (door, spin) = each(
+    (grid.Pivot { x: 4, y: 2 }, grid.Spin.clockwise),
+    (grid.Pivot { x: 2, y: 6 }, grid.Spin.counterclockwise),
+  )
+  var state = opening_day(1, ["Ann"]), tx = Tx.for_test()
+  expect state.obey("Ann", :doors).contains("{door} {spin}, by motor")
+  before = state.hotel.floor.doors[door].wings
+  state.run_motors(edit tx)
+  expect state.hotel.floor.doors[door].wings == before.turned(spin)
+}
+
 test "the tip goes to the guest with the job, whoever pushed" {
   var state = opening_day(1, ["Ann", "Bo"]), tx = Tx.for_test()
   job = state.board.jobs[0]
