@@ -57,28 +57,27 @@ Each reply ends with an empty line. News arrives between replies, on lines that 
 Proved, for any layout of doors and any crowd:
 - **Squares.** Two guests or pieces of luggage are never on the same square. A step or a turn never takes anything through a wing, or makes it appear or vanish.
 - **Steps.** A step moves you, and at most your own suitcase or a trunk that you step into. It's only refused for the outside wall, another guest or their suitcase. A path is followed in order, until it ends, a step is stopped or you deliver.
-- **Pushes.** A push with nothing in its way turns that door the way that you pushed it, and takes you along. A heavy door needs a second guest shoving the same way, and a door with a motor can't be pushed. You only lean on a wing that's beside you, until you try another step, are swept away or leave, or it turns.
+- **Pushes.** A push with nothing in its way turns that door the way that you pushed it, and takes you along. A heavy door needs a second guest shoving the same way, and a door with a motor can't be pushed. You only lean on a wing that's beside you. You stop when it turns, or when you try another step, are swept away or leave.
 - **Turns.** A turn moves every door of its group and no other, or else it jams and no door, guest or luggage moves. It jams exactly when a wedge, a trunk or a collision is in its way, and the cause that it gives is really there. Each time the motors run, each is tried once, always the same way round.
 - **Wedges.** You have one wedge at most. Moving it, taking it back, having it kicked out or leaving disturbs nobody else's.
 - **Jobs.** The board is always full. From the lobby you get the job that you ask for, unless every way in is crowded, and it then comes off the board. You and your suitcase are on the floor exactly when you have a job.
 - **Deliveries.** After each step and each motor's turn, whoever caused it, just those guests who have reached their room with their suitcase deliver. Each is tipped once, by their job's amount, and no command or motor changes tips in any other way.
 - **Giving up** always puts a checked-in guest in the lobby, and takes their suitcase and their wedge off the floor. Nothing in the command can panic, which would undo it. It costs nothing, and ends nobody else's job.
+- **Tidying** never happens while anyone is out on a job, and changes no tips or jobs.
 - **A preview** changes nothing, sends nobody news, and reads just as the move does if you make it before anything else changes.
 
-The proofs begin at a command that has been read, and end at the new state and at what happened, such
-as a jam's cause, before it's put into words. The ones on giving up and previews cover the whole
-command, and those on deliveries and tips cover every command. Those on steps, pushes, wedges and
-taking a job begin at the function that the command calls. Moving and the motors are also proved not
-to panic, but paying the tips and writing the reply aren't. A panic there would undo that command
-and end that connection, or skip that beat of the motors.
+The proofs cover what happens in the hotel, and not how a line is read or a reply is worded. Paying
+tips, writing replies and tidying aren't proved free of panics. A panic would undo that command and
+disconnect its guest, or skip that round of the motors or of tidying.
 
 Only tested:
 - Reading commands, handing each to the right function, and reading the doors and gears from the plan.
 - The map, the wording of replies, which moves a push reports, and who hears what news.
+- That `drop` and `grab` stop and start towing.
 - That a wedge is named first among several causes of a jam.
 - The timing of the motors and of new jobs.
-- That a lone guest can deliver to every room, over one long run of jobs.
-- That a guest is checked in for just as long as they're connected, races between guests, the limits on lines and news, and 500 guests at once.
+- That an empty floor is put back as it began, and that a lone guest can then deliver to every room. Until then, trunks can wall a room off.
+- That a guest is checked in for just as long as they're connected, races between guests, the limits on lines, pace and news, and 500 guests at once.
 
 Checked at run time: that the plan doesn't link two doors that share a square, at startup.
 
