@@ -4,8 +4,7 @@ import random
 import tasks
 import server/scenarios { checkpoint, close, send_sigterm, wait, write_bytes }
 import ./blueprint
-import ./doors { Door }
-import ./grid { Direction, Pivot }
+import ./grid { Direction }
 import ./plan
 
 with scenarios
@@ -317,10 +316,23 @@ test "a guest can't leave rooms walled off for good" {
   })
 }
 
-// The motors are left out, since they turn with nobody's help.
-fn layout(drawing: Str) -> (Text, Map<Pivot, Door>) {
-  all = blueprint.read_doors(drawing)
-  (trunks_in(drawing), all.filter((_, door) => door.group.drive is not :motor))
+// The guest's map without the motors' doors, which turn with nobody's help.
+fn layout_seen_by(name: Str) -> Text {
+  planned = plan.drawing.lines()
+  var layout = ""
+  for y, row in look_around(name).lines() {
+    for x, mark in row.char_list() {
+      is_on_a_motor = [-1, 0, 1].any(dy => {
+        [-3, -2, -1, 0, 1, 2, 3].any(dx => planned.get(y + dy)?.get(x + dx) == 'M')
+      })
+
+      layout.push_char(if is_on_a_motor { ' ' } else { mark })
+    }
+
+    layout.push('\n')
+  }
+
+  layout
 }
 
 // state.tests shows that every room can be reached in that layout.
@@ -328,24 +340,26 @@ test "whatever guests do, the floor is as on opening day two minutes after they'
   var rng = random.new(each(0..8))
   steps = List.filled_by(100, _ => Direction.all[rng.below(4)].name)
   with_server(() => {
+    check_in("Cy")
+    opening_day = layout_seen_by("Cy")
     start_jobs(["Ann", "Bo"])
     _ = send("Ann", steps[..50].join("\n"))
     _ = send("Bo", steps[50..].join("\n"))
     wait(10s)
     close("Ann")
     _ = send("Bo", "give up")
-    expect layout(look_around("Bo")) != layout(plan.drawing)
+    expect layout_seen_by("Cy") != opening_day
     wait(2m)
-    expect layout(look_around("Bo")) == layout(plan.drawing)
+    expect layout_seen_by("Cy") == opening_day
   })
 }
 
 test "the floor isn't tidied around a guest" {
   with_server(() => {
     start_jobs(["Ann"])
-    _ = send("Ann", "wwnwn")
-    before = layout(look_around("Ann"))
+    expect send("Ann", "wwnwn").contains("Door d6:e7 turns")
+    before = layout_seen_by("Ann")
     wait(5m)
-    expect layout(look_around("Ann")) == before and before != layout(plan.drawing)
+    expect layout_seen_by("Ann") == before
   })
 }
