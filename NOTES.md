@@ -1,10 +1,7 @@
 # Notes
 
 ## Open questions
-- How should a walled-off room be reopened? Trunks can be left where they jam every door that leads to them. For now the floor is put back only when it's empty, so in a busy hotel everyone has to wait in the lobby for that. Porters could instead move trunks during play, but luggage would then pass through wings.
-- Should tips outlast a connection? SPEC.md has no accounts and saves nothing, so for now a guest's name and tips last until they disconnect, and a restart resets the hotel.
-- What is a coordinated shove? Here it's two guests pushing the heavy doors the same way, which one guest can't turn.
-- Is the outside wall a wing too? Here it's the one wall that stays put.
+None.
 
 ## Rules that must always hold
 1. A push turns the whole linked group of doors, or none of them.
@@ -25,10 +22,12 @@
 - A preview doesn't foresee the motors or other guests.
 - A guest changes places with their own suitcase by stepping into it. Other guests and their suitcases are in the way. A suitcase stays behind when its guest changes places with a trunk.
 - If a jam has several causes, one is named, and a wedge comes first. A heavy door's jam is only found once two guests shove.
-- A guest leans on a heavy door until they try another step, are swept away or leave, or the doors turn. Someone who shoves the other way doesn't help, but doesn't stop two others.
+- A shove is two guests pushing the heavy doors the same way. A guest leans on a heavy door until they try another step, are swept away or leave, or the doors turn. Someone who shoves the other way doesn't help, but doesn't stop two others.
 - A jammed motor tries again at each beat.
+- The outside wall stays put.
+- Porters don't move trunks during play, so a walled-off room stays shut until the floor is empty.
 - Each guest has one wedge, which comes out when they use it elsewhere or return to the lobby.
-- A name is 1 to 16 letters, in any case, and belongs to one connection at a time. Disconnecting gives up the job.
+- A name is 1 to 16 letters, in any case, and belongs to one connection at a time. It and its tips last as long as the connection. Disconnecting gives up the job.
 - The server takes 500 connections, and lines of 256 bytes. A connection is slowed to 10 lines a second, of any kind. It can save up a burst of 50, but doesn't start with one.
 - A guest who types nothing for 15 minutes is checked out, so that they don't block the way for good.
 - A guest with over 16 KB of news waiting misses the rest, and is told so.
