@@ -363,3 +363,84 @@ test "the floor isn't tidied around a guest" {
     expect layout_seen_by("Ann") == before
   })
 }
+
+const five_guests: List<Str> = ["Ann", "Bo", "Cy", "Di", "Ed"]
+
+// Where `who` says that everyone is, as in "Ann g8, Bo lobby".
+fn roll_call(asker: Str) -> Text {
+  lines = send(asker, "who").lines().filter(line => not line.starts_with("* "))
+  lines.map(line => line.cut(',').0.replace(" is at", "").replace(" is in the", "")).join(", ")
+}
+
+test "five guests who stand still only shut a sixth out for a minute" {
+  with_server(() => {
+    check_in("Flo")
+    start_jobs(five_guests)
+    _ = receive("Flo")
+    wait(55s)
+    expect send("Flo", "take") == "Every way in from the lobby is crowded. Try again in a moment."
+    expect roll_call("Flo") == "Ann g8, Bo e8, Cy i8, Di b8, Ed l8, Flo lobby"
+
+    wait(10s)
+    expect send("Flo", "take").ends_with("You're at g8. Your suitcase is in tow at h8.")
+    expect receive("Ann")
+      .starts_with("* A porter shows you back to the lobby, to let Flo in.\n* New on the board!")
+    expect receive("Bo") == ""
+    expect send("Ann", "who").starts_with("Ann is in the lobby, with $0 in tips.")
+    expect roll_call("Flo") == "Ann lobby, Bo e8, Cy i8, Di b8, Ed l8, Flo g8"
+  })
+}
+
+test "a porter sends nobody back for a `take` that's wrong, or that has a way in" {
+  with_server(() => {
+    check_in("Flo")
+    start_jobs(five_guests)
+    wait(65s)
+    expect send("Flo", "take 999").contains("That job isn't on the board.")
+    expect send("Bo", "take").starts_with("You have a job already.")
+    expect roll_call("Flo") == "Ann g8, Bo e8, Cy i8, Di b8, Ed l8, Flo lobby"
+
+    _ = send("Ed", "give up")
+    _ = send("Flo", "take")
+    expect roll_call("Flo") == "Ann g8, Bo e8, Cy i8, Di b8, Ed lobby, Flo l8"
+  })
+}
+
+test "a porter counts the minute from a guest's present job" {
+  with_server(() => {
+    check_in("Flo")
+    start_jobs(five_guests)
+    wait(30s)
+    _ = send("Ann", "give up")
+    expect send("Ann", "take").contains("You're at g8.")
+    wait(35s)
+    expect send("Flo", "take").ends_with("You're at e8. Your suitcase is in tow at f8.")
+    expect roll_call("Flo") == "Ann g8, Bo lobby, Cy i8, Di b8, Ed l8, Flo e8"
+  })
+}
+
+test "a porter takes a guest's wedge and suitcase too" {
+  with_server(() => {
+    check_in("Flo")
+    start_jobs(five_guests)
+    _ = send("Ann", "wedge n")
+    expect ["Ann", "[A]", "X"].all(mark => send("Flo", "look").contains(mark))
+    wait(65s)
+    reply = send("Flo", "take")
+    expect reply.contains("[@]") and not ["Ann", "[A]", "X"].any(mark => reply.contains(mark))
+  })
+}
+
+test "a porter passes over a guest whose going wouldn't be enough" {
+  with_server(() => {
+    check_in("Gus")
+    start_jobs(["Ann"])
+    _ = send("Ann", "drop")
+    expect send("Ann", "wwn").ends_with("You're at e7. Your suitcase is dropped at h8.")
+    start_jobs(["Bo", "Cy", "Di", "Ed", "Flo"])
+    expect roll_call("Gus") == "Ann e7, Bo f8, Cy i8, Di d8, Ed b8, Flo l8, Gus lobby"
+    wait(65s)
+    expect send("Gus", "take").ends_with("You're at f8. Your suitcase is in tow at g8.")
+    expect roll_call("Gus") == "Ann e7, Bo lobby, Cy i8, Di d8, Ed b8, Flo l8, Gus f8"
+  })
+}
