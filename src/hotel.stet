@@ -10,6 +10,7 @@ import ./names { Name }
 
 pub data Errand {
   job: Job,
+  taken_at: MonotonicTime,
   is_towing: Bool = true,
   lean: Side? = none,  // the wing of a heavy door that they're pushing, while they wait for help
 }
@@ -42,11 +43,11 @@ pub fn Hotel.square_of(self, name: Name) -> Square {
 pub type Refusal = has_a_job | entrances_full
 
 // Brings a guest and their suitcase in from the lobby.
-pub fn Hotel.enter(edit self, name: Name, job: Job) fails Refusal {
+pub fn Hotel.enter(edit self, name: Name, job: Job, now: MonotonicTime) fails Refusal {
   claim never panics
   claim succeeds == ((old self).is_in_lobby(name) and (old self).has_a_way_in())
   claim if fails { identical(self, old self) }
-  claim if succeeds { @errands.get(name) == Errand { job } }
+  claim if succeeds { @errands.get(name) == Errand { job, taken_at: now } }
   claim if succeeds {
     @floor.places.get(:guest(name)) is some(guest)
       and @floor.places.get(:suitcase(name)) is some(suitcase)
@@ -64,7 +65,7 @@ pub fn Hotel.enter(edit self, name: Name, job: Job) fails Refusal {
 
   // allow(slow-guard): likewise.
   @floor.put(:suitcase(name), beside)
-  @errands[name] = Errand { job }
+  @errands[name] = Errand { job, taken_at: now }
 }
 
 // Finds two free squares along the south wall with no wing between them, near the middle.

@@ -1,14 +1,14 @@
 import ./plan
-import ./sketches { ann, anns_suitcase, bo, bos_suitcase, cy, sketch, where_are }
+import ./sketches { ann, anns_suitcase, bo, bos_suitcase, cy, dawn, sketch, where_are }
 
 // It goes to e1.
 const job = Job { number: 1, contents: "bees", room: plan.rooms[5], tip: 7 }
 
 test "a guest enters beside their suitcase, for one job at a time" {
   var hotel = Hotel(plan.drawing)
-  hotel.enter("Ann", job)
+  hotel.enter("Ann", job, dawn)
   expect where_are(hotel.floor, [ann, anns_suitcase]) == "g8 h8"
-  expect hotel.enter("Ann", job) fails :has_a_job
+  expect hotel.enter("Ann", job, dawn) fails :has_a_job
 
   hotel.return_to_lobby("Ann")
   expect hotel == Hotel(plan.drawing)
@@ -16,11 +16,11 @@ test "a guest enters beside their suitcase, for one job at a time" {
 
 test "nobody enters while the south wall is lined with guests" {
   var hotel = Hotel("")
-  for name in ["A", "B", "C", "D", "E", "F", "G"] { hotel.enter(name, job) }
-  expect hotel.enter("Ann", job) fails :entrances_full
+  for name in ["A", "B", "C", "D", "E", "F", "G"] { hotel.enter(name, job, dawn) }
+  expect hotel.enter("Ann", job, dawn) fails :entrances_full
 
   hotel.return_to_lobby("C")
-  hotel.enter("Ann", job)
+  hotel.enter("Ann", job, dawn)
 }
 
 // Each guest in the drawing is out on `job`.
@@ -28,7 +28,7 @@ fn staged(drawing: Str) -> Hotel {
   sketched = sketch(drawing)
   var errands = Map<Name, Errand>()
   for thing in sketched.places.keys() {
-    if thing is :guest(name) { errands[name] = Errand { job } }
+    if thing is :guest(name) { errands[name] = Errand { job, taken_at: dawn } }
   }
 
   Hotel { floor: sketched, errands }

@@ -8,6 +8,9 @@ pub const cy = Thing.guest("Cy")
 pub const anns_suitcase = Thing.suitcase("Ann")
 pub const bos_suitcase = Thing.suitcase("Bo")
 
+// Tests that have no clock count from this.
+pub const dawn = MonotonicTime.distant_past()
+
 // A, B and C are Ann, Bo and Cy, and a, b and c are their suitcases.
 pub fn sketch(drawing: Str) -> Floor {
   var sketched = Floor(drawing)

@@ -34,13 +34,19 @@ pub fn State.check_out(edit self, name: Name) {
 }
 
 // All that a connection does for one line. News from before the command goes ahead of its reply.
-pub fn State.answer(edit self, edit tx: Tx, name: Name, command: Command) -> Text {
+pub fn State.answer(
+  edit self,
+  edit tx: Tx,
+  name: Name,
+  command: Command,
+  now: MonotonicTime,
+) -> Text {
   news = @guests.take_news(name)
-  news + @run(edit tx, name, command)
+  news + @run(edit tx, name, command, now)
 }
 
 // Carries out a guest's command, and returns the reply.
-fn State.run(edit self, edit tx: Tx, name: Name, command: Command) -> Text {
+fn State.run(edit self, edit tx: Tx, name: Name, command: Command, now: MonotonicTime) -> Text {
   claim if command is :act(:preview(_)) { identical(self, old self) and identical(tx, old tx) }
   claim if command is :give_up {
     every other: Name {
@@ -58,7 +64,7 @@ fn State.run(edit self, edit tx: Tx, name: Name, command: Command) -> Text {
   match command {
     :act(action) => @act(edit tx, name, action)
     :jobs => @list_jobs()
-    :take_job(number) => @take_job(edit tx, name, number)
+    :take_job(number) => @take_job(edit tx, name, number, now)
     :give_up => @give_up(name)
     :look => look(@hotel, name)
     :doors => narration.of_machinery(@hotel.floor, name)
@@ -192,7 +198,7 @@ fn State.list_guests(self) -> Text {
 
 fn State.list_jobs(self) -> Text { @board.jobs.map(job => "{job}").join("\n") }
 
-fn State.take_job(edit self, edit tx: Tx, name: Name, number: Int?) -> Text {
+fn State.take_job(edit self, edit tx: Tx, name: Name, number: Int?, now: MonotonicTime) -> Text {
   claim (old self).pays_for_finished_jobs(self)
 
   // A guest in the lobby gets the job that they ask for, unless every way in is crowded.
@@ -213,7 +219,7 @@ fn State.take_job(edit self, edit tx: Tx, name: Name, number: Int?) -> Text {
     if number == posted.number or (number is none and at == 0) { at == position }
   }
 
-  @hotel.enter(name, job) catch refusal {
+  @hotel.enter(name, job, now) catch refusal {
     return match refusal {
       :has_a_job => "You have a job already. Deliver it, or 'give up'."
       :entrances_full => "Every way in from the lobby is crowded. Try again in a moment."

@@ -1,6 +1,7 @@
 // Whole games on the real plan.
 import random { Rng }
 import ./grid { Square }
+import ./sketches { dawn }
 
 fn opening_day(seed: Int, arrivals: [Name]) -> State {
   var state = State { hotel: Hotel(plan.drawing), board: Board(seed) }
@@ -8,9 +9,9 @@ fn opening_day(seed: Int, arrivals: [Name]) -> State {
   state
 }
 
-fn State.obey(edit self, name: Name, command: Command) -> Text {
+fn State.obey(edit self, name: Name, command: Command, now: MonotonicTime = dawn) -> Text {
   var tx = Tx.for_test()
-  @run(edit tx, name, command)
+  @run(edit tx, name, command, now)
 }
 
 fn State.preview_and_go(edit self, name: Name, path: [Direction]) -> Text {
@@ -107,7 +108,7 @@ fn find_route(start: Hotel) -> List<Action>? {
 
 test "on opening day, a lone guest can reach any room" {
   var start = Hotel(plan.drawing)
-  start.enter("Ann", jobs.Job { number: 1, contents: "bees", room: each(plan.rooms), tip: 7 })
+  start.enter("Ann", jobs.Job { number: 1, contents: "bees", room: each(plan.rooms), tip: 7 }, dawn)
   expect find_route(start) is not none
 }
 
@@ -151,7 +152,7 @@ test "the tip goes to the guest with the job, whoever pushed" {
 test "a guest hears where a stranger has swept their suitcase, ahead of their next reply" {
   var state = opening_day(1, ["Ann", "Bo"]), tx = Tx.for_test()
   state.settle(edit tx, [:carried("Ann", :suitcase("Bo"), Square { x: 1, y: 2 })], "Ann")
-  expect state.answer(edit tx, "Bo", :say("Hey"))
+  expect state.answer(edit tx, "Bo", :say("Hey"), dawn)
     == "* Ann's push carries your suitcase to b3.\nYou say: Hey"
 }
 

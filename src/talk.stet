@@ -53,7 +53,10 @@ pub fn handle_connection(edit connection: Connection) {
       continue
     }
 
-    answer = shared_state.change(Shared, (state, tx) => state.answer(edit tx, stay.name, command))
+    answer = shared_state.change(Shared, (state, tx) => {
+      state.answer(edit tx, stay.name, command, Clock.monotonic())
+    })
+
     reply(edit connection, answer)
     if command is :quit { return }
   }
