@@ -1,6 +1,6 @@
 // The rules of play for guests who are out on a job. Anyone else is in the lobby, which is off the
 // floor and has room for everybody.
-part deliveries, moves, outcomes, wedging
+part deliveries, moves, outcomes, porters, wedging
 
 import ./doors { Group }
 import ./floor { Floor, Jam, Thing, Turn }

@@ -54,8 +54,10 @@ fn State.run(edit self, edit tx: Tx, name: Name, command: Command, now: Monotoni
     }
   }
 
-  // A job that's given up pays nothing, and costs nothing.
-  claim if command is :give_up {
+  claim if command is :take_job(_) { (old @hotel).only_makes_way(name, now, @hotel) }
+
+  // A job that's given up, or that a porter ends, pays nothing and costs nothing.
+  claim if command is :give_up | :take_job(_) {
     @guests.has_same_earnings(old @guests)
   } else {
     (old self).pays_for_finished_jobs(self)
@@ -199,10 +201,12 @@ fn State.list_guests(self) -> Text {
 fn State.list_jobs(self) -> Text { @board.jobs.map(job => "{job}").join("\n") }
 
 fn State.take_job(edit self, edit tx: Tx, name: Name, number: Int?, now: MonotonicTime) -> Text {
-  claim (old self).pays_for_finished_jobs(self)
+  claim @guests.has_same_earnings(old @guests)
+  claim (old @hotel).only_makes_way(name, now, @hotel)
 
-  // A guest in the lobby gets the job that they ask for, unless every way in is crowded.
-  claim if (old @hotel).is_in_lobby(name) and (old @hotel).has_a_way_in() {
+  // A guest in the lobby gets the job that they ask for, and those who linger can't prevent it.
+  spec can_get_in = (old @hotel).has_a_way_in() or (old @hotel).all_on_row_8_linger(now)
+  claim if (old @hotel).is_in_lobby(name) and can_get_in {
     every position, job in old @board.jobs {
       if number == job.number or (number is none and position == 0) {
         @hotel.job_of(name) == job and every posted in @board.jobs { posted.number != job.number }
