@@ -12,10 +12,12 @@ None.
 6. A preview changes nothing, and shows just what the move would do if I made it now.
 7. The lobby always has a job for me, and I'm tipped once, when my suitcase and I both reach the room.
 8. My suitcase and I are on the floor exactly when I have a job, and I only lean on a wing that's beside me.
+9. A porter only ends my job if I'm lingering, and a guest who had no way in gets in by it. Nobody's tips change.
+10. If everyone who has anything on row 8 is lingering, I can take any job on the board from the lobby.
 
 ## Other rules
 - The lobby is off the floor, and has room for everyone. A delivery takes the guest back there.
-- A guest enters on two free squares along the south wall, with no wing between them. If there are none, the job stays on the board and they try again.
+- A guest enters on two free squares along the south wall, with no wing between them. If there are none, and a porter can't free any, the job stays on the board and they try again.
 - The board has five jobs. One that's taken is replaced at once, and the oldest is replaced every two minutes. One that's given up is gone, and costs nothing.
 - A delivery counts whoever caused it, be it a stranger or a motor, and the tip goes to the guest who has the job.
 - The steps on one line happen with nothing in between. They end at the first that's stopped, or at a delivery, and the earlier ones stand.

@@ -39,6 +39,12 @@ hands, so go back for it or have a wing sweep it along. Get either of you onto y
 
 Every two minutes, if nobody is out on a job, the doors and trunks are put back as they began.
 
+You're *lingering* if you took your present job 60 seconds ago or more, and you or your suitcase is
+on row 8. If a `take` finds every way in crowded, a porter sends back the fewest lingering guests
+whose going opens one, just as if they'd given up. Of equally few, those go whose earliest job was
+taken first, and then likewise for the next. If their going can't open a way in, nobody goes. So
+guests who keep taking fresh jobs can still crowd the way in.
+
 | Command | |
 |-|-|
 | `jobs`, `take`, `take 3` | Read the board, and take the oldest job or the one that you name. |

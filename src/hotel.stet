@@ -72,11 +72,14 @@ pub fn Hotel.enter(edit self, name: Name, job: Job, now: MonotonicTime) fails Re
 fn Hotel.entrance(self) -> (Square, Square)? {
   claim if result is some((a, b)) { @is_way_in(a, b) } else { not @has_a_way_in() }
 
-  y = grid.height - 1
-  List
-    .filled_by(grid.width - 1, x => (Square { x, y }, Square { x: x + 1, y }))
+  pairs_by_the_lobby()
     .filter(((a, b)) => @floor.is_free(a) and @floor.is_free(b) and @floor.is_within_reach(a, b))
     .min_by(((_, b)) => (b.x - grid.width / 2).abs())
+}
+
+fn pairs_by_the_lobby() -> List<(Square, Square)> {
+  y = grid.height - 1
+  List.filled_by(grid.width - 1, x => (Square { x, y }, Square { x: x + 1, y }))
 }
 
 pub spec fn Hotel.has_a_way_in(self) -> Bool {

@@ -1,3 +1,4 @@
+import random { Rng }
 import ./plan
 import ./sketches { ann, anns_suitcase, bo, bos_suitcase, cy, dawn, sketch, where_are }
 
@@ -240,4 +241,101 @@ test "a motor can finish a delivery, even while another is jammed" {
   jammed = hotel.floor.doors[first_door]
   expect hotel.run_motors() == [:carried(none, ann, job.room.mat), :delivered("Ann", job)]
   expect hotel.floor.doors[first_door] == jammed
+}
+
+// Each mark is a square of row 8, on a floor with no doors. A is a guest, a is their suitcase,
+// and # is a trunk. What's left out is on row 7. A took a job at dawn, B a second later, and so on.
+fn lined_up(row: Str) -> Hotel {
+  var lined = Floor(""), errands = Map<Name, Errand>()
+  if row.find('#') is some(x) { lined.put(:trunk(0), Square { x, y: 7 }) }
+  for order, letter in "ABCDEFGHIJKLMN".bytes {
+    name: Name = "{Char(letter)}"
+    if not row.upper_ascii().has(letter) { continue }
+    errands[name] = Errand { job, taken_at: dawn + order * 1s }
+    for (thing, mark) in [
+      (Thing.guest(name), letter),
+      (Thing.suitcase(name), letter.lower_ascii()),
+    ] {
+      lined.put(thing, row.find(mark).map(x => Square { x, y: 7 }) else Square { x: order, y: 6 })
+    }
+  }
+
+  Hotel { floor: lined, errands }
+}
+
+fn sent_back_from(row: Str, since_dawn: Duration) -> Text {
+  var hotel = lined_up(row)
+  hotel.make_way(dawn + since_dawn).sorted().join("")
+}
+
+test sent_back_from {
+  "GgFfEeAaBbCcDd", 60s - 1us => ""
+  "GgFfEeAaBbCcDd", 60s       => "A"
+  "GgFfEeAaBbCc..", 1h        => ""
+  "ABCDEFGHIJKLMm", 1h        => "M"
+  "ABCDEFGHIJKLM.", 1h        => "M"
+  "ABCDEFGHIJKLMm", 61s       => "AB"
+  "ACBDEFGHIJKLMN", 61s       => ""
+  "BCDEFGHIJKLMNA", 1h        => "AN"
+  "BCDEFGHIJKLNAM", 1h        => "AM"
+  "BCDEFGHIJKLMAN", 1h        => "AM"
+  "A#BbCcDdEeFfGg", 1h        => "B"
+}
+
+// Fills most of row 8 with up to nine guests' things, who took their jobs ten seconds apart.
+fn random_crowd(edit rng: Rng) -> Hotel {
+  var crowded = Floor(plan.drawing.replace("###", " . ")), errands = Map<Name, Errand>()
+  for group in crowded.groups() {
+    for _ in 0..rng.below(3) { crowded.turn(Turn { group, spin: :clockwise }) }
+  }
+
+  var names: List<Name> = ["A", "B", "C", "D", "E", "F", "G", "H", "I"]
+  rng.shuffle(edit names)
+  var things = List.filled_by(rng.below(4), number => Thing.trunk(number))
+  for order, name in names[..5 + rng.below(5)] {
+    errands[name] = Errand { job, taken_at: dawn + (8 - order) * 10s }
+    things += [:guest(name), :suitcase(name)]
+  }
+
+  var squares = copy grid.squares().last_items(max(grid.width, things.size + rng.below(2)))
+  rng.shuffle(edit squares)
+  for at, thing in things { crowded.put(thing, squares[at]) }
+  Hotel { floor: crowded, errands }
+}
+
+fn Hotel.without(self, guests: [Name]) -> Hotel {
+  var rest = copy self
+  for name in guests { rest.return_to_lobby(name) }
+  rest
+}
+
+// A slow model of the porter, which tries every set of lingering guests.
+fn fewest_to_go(hotel: Hotel, now: MonotonicTime) -> List<Name> {
+  var sets: List<List<Name>> = [[]]
+  for name in hotel.errands.keys().sorted_by(name => hotel.errands[name].taken_at) {
+    rows = [Thing.guest(name), :suitcase(name)].map(thing => hotel.floor.places[thing].y + 1)
+    if rows.has(8) and hotel.errands[name].taken_at + 1m <= now {
+      sets += sets.map(set => set + [name])
+    }
+  }
+
+  sets.sort_by(set => (set.size, set.map(name => hotel.errands[name].taken_at)))
+  sets.first_where(set => hotel.without(set).entrance() is not none) else []
+}
+
+test "a porter sends back whom the model does, as if they had given up" {
+  var rng = random.new(each(0..4)), sizes = Set<Int>()
+  for _ in 0..40 {
+    crowd = random_crowd(edit rng)
+    for seconds in 70..=140 by 10 {
+      now = dawn + seconds * 1s
+      expected = fewest_to_go(crowd, now)
+      var hotel = copy crowd
+      expect hotel.make_way(now).sorted() == expected.sorted()
+      expect hotel == crowd.without(expected)
+      sizes.add(expected.size)
+    }
+  }
+
+  expect sizes == Set.of([0, 1, 2])
 }

@@ -26,10 +26,12 @@ claim never uses hotel.Hotel.turn except [hotel.Hotel.step, hotel.Hotel.run_moto
 
 claim never uses floor.Floor.leave except [
   hotel.Hotel.deliver,
+  hotel.Hotel.make_way,
   state.State.give_up,
   state.State.check_out,
 ]
 
+claim never uses hotel.Hotel.make_way except [state.State.take_job]
 claim never uses guests.Guests.tip except [state.State.run, state.State.run_motors]
 
 // The exit code is 2 for a bad option, and 1 for any other failure.

@@ -444,3 +444,16 @@ test "a porter passes over a guest whose going wouldn't be enough" {
     expect roll_call("Gus") == "Ann e7, Bo lobby, Cy i8, Di d8, Ed b8, Flo l8, Gus f8"
   })
 }
+
+test "newcomers who arrive at once each take a lingering guest's place, and not each other's" {
+  newcomers: List<Str> = ["Flo", "Gus", "Hal", "Ivy", "Jo", "Kit"]
+  with_server(() => {
+    for name in newcomers { check_in(name) }
+    start_jobs(five_guests)
+    wait(65s)
+    replies = simulate(only: [], () => tasks.map(newcomers, name => send(name, "take")))
+    expect replies.count(reply => reply.contains("Your suitcase is in tow")) == 5
+    expect replies.count(reply => reply.contains("Every way in from the lobby is crowded.")) == 1
+    for name in five_guests { expect receive(name).count("A porter shows you back") == 1 }
+  })
+}

@@ -223,6 +223,7 @@ fn State.take_job(edit self, edit tx: Tx, name: Name, number: Int?, now: Monoton
     if number == posted.number or (number is none and at == 0) { at == position }
   }
 
+  if @hotel.is_in_lobby(name) { @call_porter(edit tx, name, now) }
   @hotel.enter(name, job, now) catch refusal {
     return match refusal {
       :has_a_job => "You have a job already. Deliver it, or 'give up'."
@@ -232,6 +233,12 @@ fn State.take_job(edit self, edit tx: Tx, name: Name, number: Int?, now: Monoton
 
   @replace_job(edit tx, position)
   look(@hotel, name)
+}
+
+fn State.call_porter(edit self, edit tx: Tx, newcomer: Name, now: MonotonicTime) {
+  for name in @hotel.make_way(now) {
+    @guests.tell(edit tx, name, "A porter shows you back to the lobby, to let {newcomer} in.")
+  }
 }
 
 pub fn State.replace_oldest_job(edit self, edit tx: Tx) { @replace_job(edit tx, 0) }
