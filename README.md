@@ -67,6 +67,7 @@ Proved, for any layout of doors and any crowd:
 - **Turns.** A turn moves every door of its group and no other, or else it jams and no door, guest or luggage moves. It jams exactly when a wedge, a trunk or a collision is in its way, and the cause that it gives is really there. Each time the motors run, each is tried once, always the same way round.
 - **Wedges.** You have one wedge at most. Moving it, taking it back, having it kicked out or leaving disturbs nobody else's.
 - **Jobs.** The board is always full. From the lobby you get the job that you ask for, unless every way in is crowded, and it then comes off the board. You and your suitcase are on the floor exactly when you have a job.
+- **Porters.** A `take` only ends your job if you're lingering, the newcomer had no way in, and they come in on a square that you or your suitcase had. Nobody's tips change. If everyone with anything on row 8 is lingering, you can take any job on the board from the lobby.
 - **Deliveries.** After each step and each motor's turn, whoever caused it, just those guests who have reached their room with their suitcase deliver. Each is tipped once, by their job's amount, and no command or motor changes tips in any other way.
 - **Giving up** always puts a checked-in guest in the lobby, and takes their suitcase and their wedge off the floor. Nothing in the command can panic, which would undo it. It costs nothing, and ends nobody else's job.
 - **Tidying** never happens while anyone is out on a job, and changes no tips or jobs.
@@ -81,15 +82,17 @@ Only tested:
 - The map, the wording of replies, which moves a push reports, and who hears what news.
 - That `drop` and `grab` stop and start towing.
 - That a wedge is named first among several causes of a jam.
-- The timing of the motors and of new jobs.
+- That a porter sends back the fewest guests, and the earliest of equally few, and still acts when only some of those on row 8 are lingering.
+- The timing of the motors and of new jobs, and reading the clock for a porter.
 - That an empty floor is put back as it began, and that a lone guest can then deliver to every room. Until then, trunks can wall a room off.
 - That a guest is checked in for just as long as they're connected, races between guests, the limits on lines, pace and news, and 500 guests at once.
 
-Checked at run time: that the plan doesn't link two doors that share a square, at startup.
+Checked at run time: that the plan doesn't link two doors that share a square, or have over five trunks, at startup.
 
 ## The code
 
 In src/, `grid`, `doors`, `floor` and `turns` are the mechanics, and `plan` is a drawing of the hotel.
-`hotel`, `moves`, `deliveries`, `wedging` and `jobs` are the rules of play. `state` carries out each
-command, `picture` and `narration` show the result, and `talk` handles a connection. `outcomes` and
-`promises` are only for proofs: they say what a move has to do, and what holds of a whole command.
+`hotel`, `moves`, `deliveries`, `wedging`, `porters` and `jobs` are the rules of play. `state` carries
+out each command, `picture` and `narration` show the result, and `talk` handles a connection.
+`outcomes`, `lingering` and `promises` are only for proofs: they say what a move and a porter have to
+do, and what holds of a whole command.

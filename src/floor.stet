@@ -7,7 +7,10 @@ import ./grid { Direction, Pivot, Side, Spin, Square }
 import ./names { Name }
 
 // A suitcase is known by the guest who is delivering it. Trunks are lost property.
-pub type Thing = guest(Name) | suitcase(Name) | trunk(Int)
+pub type Thing = guest(Name) | suitcase(Name) | trunk(TrunkNumber)
+
+// Six trunks could block every way in from the lobby, and no porter would move them.
+pub type TrunkNumber = Int where 0 <= it < 5
 
 pub type Floor {
   pub readonly doors: Map<Pivot, Door>,

@@ -1,6 +1,6 @@
 // The rules of play for guests who are out on a job. Anyone else is in the lobby, which is off the
 // floor and has room for everybody.
-part deliveries, moves, outcomes, porters, wedging
+part deliveries, lingering, moves, outcomes, porters, wedging
 
 import ./doors { Group }
 import ./floor { Floor, Jam, Thing, Turn }
@@ -72,14 +72,16 @@ pub fn Hotel.enter(edit self, name: Name, job: Job, now: MonotonicTime) fails Re
 fn Hotel.entrance(self) -> (Square, Square)? {
   claim if result is some((a, b)) { @is_way_in(a, b) } else { not @has_a_way_in() }
 
-  pairs_by_the_lobby()
+  List
+    .filled_by(grid.width - 1, x => (on_row_8(x), on_row_8(x + 1)))
     .filter(((a, b)) => @floor.is_free(a) and @floor.is_free(b) and @floor.is_within_reach(a, b))
     .min_by(((_, b)) => (b.x - grid.width / 2).abs())
 }
 
-fn pairs_by_the_lobby() -> List<(Square, Square)> {
-  y = grid.height - 1
-  List.filled_by(grid.width - 1, x => (Square { x, y }, Square { x: x + 1, y }))
+fn on_row_8(x: Int) -> Square {
+  require 0 <= x < grid.width
+
+  Square { x, y: grid.height - 1 }
 }
 
 pub spec fn Hotel.has_a_way_in(self) -> Bool {

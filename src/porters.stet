@@ -7,69 +7,120 @@ const patience = 60s
 // Sends back the fewest lingering guests whose going leaves a way in, and returns them. That's
 // nobody if there's a way in already, or if their going wouldn't open one.
 pub fn Hotel.make_way(edit self, now: MonotonicTime) -> List<Name> {
-  party = pairs_by_the_lobby()
-      .filter_map(((a, b)) => @lingerers_blocking(a, b, now))
-      .min_by(guests => (guests.size, guests.map(name => @errands[name].taken_at).sorted()))
-    else return []
+  claim (old @floor).thins_into(@floor)
+  claim every name: Name {
+    @errands.get(name) == if result.has(name) { none } else { (old @errands).get(name) }
+  }
 
-  for name in party { @return_to_lobby(name) }
+  claim every name in result { (old self).is_lingering(name, now) }
+  claim if (old self).has_a_way_in() { result.is_empty() }
+  claim if (old self).has_a_way_in()
+      or (old self).all_on_row_8_linger(now)
+      or not result.is_empty() {
+    @has_a_way_in()
+  }
+
+  // Nobody goes for nothing, whichever way the newcomer then comes in.
+  claim every x in 0..grid.width - 1 {
+    if @is_way_in(on_row_8(x), on_row_8(x + 1)) { (old self).all_block(result, x) }
+  }
+
+  proof some_way_has_only_guests(self)
+  party = @fewest_lingerers(now) else return []
+  for done, name in party {
+    invariant (old @floor).thins_into(@floor)
+    invariant every thing, _ in (old @floor).places {
+      @floor.places.has(thing) != belongs_to(thing, party[..done])
+    }
+
+    invariant every other: Name {
+      @errands.get(other) == if party[..done].has(other) { none } else { (old @errands).get(other) }
+    }
+
+    @return_to_lobby(name)
+  }
+
+  prove every x in 0..grid.width - 1 {
+    @is_way_in(on_row_8(x), on_row_8(x + 1)) == (old self).opens_without(party, x)
+  } by {
+    ways_in_after(old self, self, party, x)
+  }
+
   party
 }
 
-// Returns who would have to go for these squares to be a way in, or none if a porter can't clear
-// it.
-fn Hotel.lingerers_blocking(self, a: Square, b: Square, now: MonotonicTime) -> List<Name>? {
+// Of equally few, it picks those whose earliest job was taken first, and likewise for the next.
+fn Hotel.fewest_lingerers(self, now: MonotonicTime) -> List<Name>? {
+  claim if result is none {
+    every x in 0..grid.width - 1 { not @can_clear(x, now) }
+  }
+
+  claim if result is some(party) {
+    (every name in party { @is_lingering(name, now) })
+      and (any x in 0..grid.width - 1 { @opens_without(party, x) })
+      and every x in 0..grid.width - 1 {
+        if @opens_without(party, x) { @all_block(party, x) }
+      }
+  }
+
+  claim if @has_a_way_in() { result is some(party) and party.is_empty() }
+
+  parties = List.filled_by(grid.width - 1, x => @lingerers_blocking(x, now))
+  prove every x in 0..grid.width - 1 {
+    if @is_way_in(on_row_8(x), on_row_8(x + 1)) { parties[x] is some(party) and party.is_empty() }
+  }
+
+  fewest = try parties
+    .filter_map(party => party)
+    .min_by(party => (party.size, party.map(name => @errands[name].taken_at).sorted()))
+  prove is_two_at_most(fewest)
+  prove every name in fewest { @is_lingering(name, now) }
+  prove every x in 0..grid.width - 1 {
+    if @opens_without(fewest, x) { @all_block(fewest, x) }
+  } by {
+    prove @can_clear(x, now)
+    if parties[x] is some(party) {
+      prove fewest.size <= party.size and is_two_at_most(party)
+      prove every name: Name {
+        if @blocks(name, x) { fewest.has(name) }
+      }
+
+      prove parties[x] == @lingerers_blocking(x, now)
+      prove @all_block(party, x)
+      prove every name in party { fewest.has(name) }
+      same_guests(party, fewest)
+    }
+  }
+
+  fewest
+}
+
+// Returns who would have to go to open the way in at x and x + 1, if a porter can open it.
+fn Hotel.lingerers_blocking(self, x: Int, now: MonotonicTime) -> List<Name>? {
+  proved require 0 <= x < grid.width - 1
+  claim never panics
+  claim terminates
+  claim (result is not none) == @can_clear(x, now)
+  claim if @is_way_in(on_row_8(x), on_row_8(x + 1)) { result is some(party) and party.is_empty() }
+  claim if result is some(party) {
+    is_two_at_most(party)
+      and @opens_without(party, x)
+      and @all_block(party, x)
+      and every name in party { @is_lingering(name, now) }
+  }
+
+  (a, b) = (on_row_8(x), on_row_8(x + 1))
   if not @floor.is_within_reach(a, b) { return none }
 
-  var guests = List<Name>()
+  var party = List<Name>()
   for square in [a, b] {
     thing = @floor.thing_at(square) else continue
     match thing {
       :guest(name) | :suitcase(name) if now - @errands[name].taken_at >= patience =>
-        guests.push_unique(name)
+        party.push_unique(name)
       else => return none
     }
   }
 
-  guests
-}
-
-// The terms below are only for claims, so keep them apart from the code.
-
-pub spec fn Hotel.is_lingering(self, name: Name, now: MonotonicTime) -> Bool {
-  @errands.get(name) is some(errand) and now - errand.taken_at >= 60s and @is_on_row_8(name)
-}
-
-spec fn Hotel.is_on_row_8(self, name: Name) -> Bool {
-  @floor.places.get(:guest(name))?.y == 7 or @floor.places.get(:suitcase(name))?.y == 7
-}
-
-pub spec fn Hotel.all_on_row_8_linger(self, now: MonotonicTime) -> Bool {
-  every name: Name {
-    if @is_on_row_8(name) { @is_lingering(name, now) }
-  }
-}
-
-// No job has ended unless its guest was lingering, and a newcomer who had no way in has their
-// place.
-pub spec fn Hotel.only_makes_way(self, newcomer: Name, now: MonotonicTime, next: Hotel) -> Bool {
-  every name, errand in @errands {
-    next.errands.get(name) == errand
-      or (@is_lingering(name, now)
-        and next.is_in_lobby(name)
-        and @is_in_lobby(newcomer)
-        and not @has_a_way_in()
-        and @gives_place(name, newcomer, next))
-  }
-}
-
-// The newcomer or their suitcase has a square that this guest or their suitcase had.
-spec fn Hotel.gives_place(self, name: Name, newcomer: Name, next: Hotel) -> Bool {
-  next.floor.places.get(:guest(newcomer)) is some(a)
-    and next.floor.places.get(:suitcase(newcomer)) is some(b)
-    and (@occupies(name, a) or @occupies(name, b))
-}
-
-spec fn Hotel.occupies(self, name: Name, square: Square) -> Bool {
-  @floor.places.get(:guest(name)) == square or @floor.places.get(:suitcase(name)) == square
+  party
 }
