@@ -457,3 +457,19 @@ test "newcomers who arrive at once each take a lingering guest's place, and not 
     for name in five_guests { expect receive(name).count("A porter shows you back") == 1 }
   })
 }
+
+test "a guest whose connection is full of talk still hears of a new job" {
+  talkers: List<Str> = ["Cy", "Di", "Ed", "Flo", "Gus", "Hal", "Ivy", "Jo"]
+  with_server(() => {
+    for name in talkers + ["Ann", "Bo"] { check_in(name) }
+    wait(5s)  // They save up a whole burst.
+    for name in talkers {
+      _ = send(name, "say {"x".repeat(250)}\n".repeat(49) + "quit")
+    }
+
+    _ = send("Bo", "take")
+    heard = receive("Ann").lines().filter(line => not line.contains(" says: "))
+    expect heard.map(line => line.cut(':').0)
+      == ["* You missed some talk.", "* New on the board! Job 6"]
+  })
+}

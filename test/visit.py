@@ -64,9 +64,31 @@ def mill_about(guest, seed):
     assert "You're in the lobby." in guest.ask("look")
 
 
-def full_house():
+def crowd(size):
     digits_as_letters = str.maketrans("0123456789", "abcdefghij")
-    guests = [Guest(f"{n:016}".translate(digits_as_letters)) for n in range(CAPACITY)]
+    return [Guest(f"{n:016}".translate(digits_as_letters)) for n in range(size)]
+
+
+def flood_of_talk():
+    ann, bo, talkers = Guest("Ann"), Guest("Bo"), crowd(100)
+    time.sleep(5)  # Everyone saves up a whole burst.
+    with ThreadPoolExecutor(len(talkers) + 2) as pool:
+        heard, *others = [pool.submit(guest.lines.readlines) for guest in [ann, bo] + talkers]
+        for talker in talkers:
+            talker.socket.sendall(f"say {'x' * 200}\n".encode() * 50 + b"quit\n")
+        bo.socket.sendall(b"take\ngive up\n" * 20 + b"quit\n")
+        assert all("Do come round again.\n" in other.result() for other in others)
+        ann.socket.sendall(b"quit\n")
+
+    posted = [line.split(":")[0] for line in heard.result() if "New on the board!" in line]
+    assert posted == [f"* New on the board! Job {n}" for n in range(6, 26)], posted
+    assert "* You missed some news.\n" not in heard.result()
+    for guest in [ann, bo] + talkers:
+        guest.hang_up()
+
+
+def full_house():
+    guests = crowd(CAPACITY)
     with socket.create_connection(("127.0.0.1", PORT), timeout=60) as latecomer:
         assert latecomer.makefile().readline() == "No vacancies. Please try later.\n"
 
@@ -84,6 +106,7 @@ server = subprocess.Popen(
 try:
     assert server.stdout.readline().startswith(b"listening")
     short_stay()
+    flood_of_talk()
     full_house()
     server.terminate()
     assert server.wait(10) == 0
