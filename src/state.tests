@@ -170,3 +170,41 @@ test "a guest is told whether their suitcase will follow" {
   _ = state.obey("Ann", :act(:grab))
   expect state.obey("Ann", :look).ends_with("You're at f8. Your suitcase is out of reach at h8.")
 }
+
+// What the guest is sent ahead of their next reply.
+fn State.catch_up(edit self, name: Name) -> List<Text> {
+  @guests.take_news(name).lines().map(line => Text(line))
+}
+
+fn is_talk(line: Str) -> Bool {
+  line.contains(" says: ") or line == "* You missed some talk."
+}
+
+test "a guest hears just the same news of the game, however much the others say" {
+  crowd: List<Name> = ["Ann", "Bo", "Cy", "Di"]
+  seed = each(0..4)
+  var quiet = opening_day(seed, crowd), noisy = opening_day(seed, crowd)
+  var rng = random.new(seed), tx = Tx.for_test()
+  for _ in 0..60 {
+    for _ in 0..[0, 1, 30, 100][rng.below(4)] {
+      _ = noisy.obey(crowd[rng.below(4)], :say("x".repeat(252 - rng.below(100))))
+    }
+
+    for name in crowd {
+      command = if rng.below(4) == 0 {
+        Command.give_up
+      } else if quiet.hotel.is_in_lobby(name) {
+        :take_job(none)
+      } else {
+        random_command(edit rng)
+      }
+
+      expect noisy.obey(name, command) == quiet.obey(name, command)
+    }
+
+    quiet.run_motors(edit tx)
+    noisy.run_motors(edit tx)
+    reader = crowd[rng.below(4)]
+    expect noisy.catch_up(reader).filter(line => not is_talk(line)) == quiet.catch_up(reader)
+  }
+}
