@@ -14,6 +14,7 @@ None.
 8. My suitcase and I are on the floor exactly when I have a job, and I only lean on a wing that's beside me.
 9. A porter only ends my job if I'm lingering, and a guest who had no way in gets in by it. Nobody's tips change.
 10. If everyone who has anything on row 8 is lingering, I can take any job on the board from the lobby.
+11. However much the others say, it never makes me miss news of the game.
 
 ## Other rules
 - The lobby is off the floor, and has room for everyone. A delivery takes the guest back there.
@@ -32,4 +33,4 @@ None.
 - A name is 1 to 16 letters, in any case, and belongs to one connection at a time. It and its tips last as long as the connection. Disconnecting gives up the job.
 - The server takes 500 connections, and lines of 256 bytes. A connection is slowed to 10 lines a second, of any kind. It can save up a burst of 50, but doesn't start with one.
 - A guest who types nothing for 15 minutes is checked out, so that they don't block the way for good.
-- A guest with over 16 KB of news waiting misses the rest, and is told so.
+- Talk and news of the game may each have 16 KB waiting for a guest. Past that, the guest misses that kind until they catch up, and is told once: "You missed some talk." or "You missed some news." What's passed on stays in order.

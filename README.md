@@ -56,7 +56,8 @@ guests who keep taking fresh jobs can still crowd the way in.
 | `look`, `doors`, `who` | See the map, the gears and motors, or the guests and their tips. |
 | `say hello`, `help`, `quit` | |
 
-Each reply ends with an empty line. News arrives between replies, on lines that begin with `* `.
+Each reply ends with an empty line. News arrives between replies, on lines that begin with `* `. Talk
+and news of the game may each have 16 KB waiting for you, and you're told if you miss some of either.
 
 ## What's proved and what's tested
 
@@ -71,6 +72,7 @@ Proved, for any layout of doors and any crowd:
 - **Deliveries.** After each step and each motor's turn, whoever caused it, just those guests who have reached their room with their suitcase deliver. Each is tipped once, by their job's amount, and no command or motor changes tips in any other way.
 - **Giving up** always puts a checked-in guest in the lobby, and takes their suitcase and their wedge off the floor. Nothing in the command can panic, which would undo it. It costs nothing, and ends nobody else's job.
 - **Tidying** never happens while anyone is out on a job, and changes no tips or jobs.
+- **Talk** never displaces news that's waiting for you, or uses any of the 16 KB for news of the game. News of the game that fits is always added to what's waiting. Sending it is only tested.
 - **A preview** changes nothing, sends nobody news, and reads just as the move does if you make it before anything else changes.
 
 The proofs cover what happens in the hotel, and not how a line is read or a reply is worded. Paying

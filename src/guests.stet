@@ -3,11 +3,32 @@ import shared_state { Table, Tx, Visitor }
 import tasks
 import ./names { Name }
 
-// A guest who falls further behind than this misses news, but keeps their place in the game.
-const max_news_size = 16 << 10
+// A guest who falls further behind than this on a topic misses the rest, but keeps their place.
+const max_backlog_size = 16 << 10
 const news_added = tasks.Notify.new()
 
-type Guest { tips: Int = 0, news: Text = "", has_missed_news: Bool = false }
+table Topic | apology: Str {
+  game      | "You missed some news."
+  talk      | "You missed some talk."
+}
+
+// How much of a guest's news is on one topic.
+type Backlog { size: Int = 0, has_overflowed: Bool = false }
+
+// Both topics share `news`, which keeps them in order.
+type Guest {
+  tips: Int = 0,
+  news: Text = "",
+  game: Backlog = Backlog {},
+  talk: Backlog = Backlog {},
+}
+
+fn Guest.backlog(self, topic: Topic) -> edit Backlog {
+  match topic {
+    :game => @game
+    :talk => @talk
+  }
+}
 
 pub type Guests { rows: Table<Name, Guest> = Table() }
 
@@ -50,22 +71,52 @@ pub spec fn Guests.has_same_earnings(self, other: Guests) -> Bool {
 // This is woken whenever the guest has news.
 pub fn bell(name: Name) -> tasks.Notify { news_added.derive_from_text(name) }
 
+// Passes on news of the game.
 pub fn Guests.tell(edit self, edit tx: Tx, name: Name, line: Str) {
   claim @has_same_earnings(old self)
 
-  if @rows.at(name).has_missed_news { return }
-  edit guest = @rows.at_to_edit(name)
-  guest.has_missed_news = guest.news.size + line.size > max_news_size
-  guest.news.add(if guest.has_missed_news { "* You missed some news.\n" } else { "* {line}\n" })
-  tx.wake_all(bell(name))
+  // Only other news of the game can crowd it out.
+  claim if (old @rows).get(name) is some(was)
+      and not was.game.has_overflowed
+      and was.game.size + line.size <= 16 << 10 {
+    @rows.get(name) is some(guest)
+      and guest.news == was.news + "* {line}\n"
+      and not guest.game.has_overflowed
+  }
+
+  @post(edit tx, name, :game, line)
 }
 
+// Passes on talk.
 pub fn Guests.tell_others(edit self, edit tx: Tx, speaker: Name, line: Str) {
   claim @has_same_earnings(old self)
+  claim @has_only_heard_talk_since(old self)
 
   for name in @rows.keys() {
-    if name != speaker { @tell(edit tx, name, line) }
+    if name != speaker { @post(edit tx, name, :talk, line) }
   }
+}
+
+// All that was waiting still is, and there's just as much room for news of the game.
+pub spec fn Guests.has_only_heard_talk_since(self, before: Guests) -> Bool {
+  every name: Name {
+    if before.rows.get(name) is some(was) {
+      @rows.get(name) is some(guest) and guest.game == was.game and guest.news.starts_with(was.news)
+    }
+  }
+}
+
+fn Guests.post(edit self, edit tx: Tx, name: Name, topic: Topic, line: Str) {
+  claim @has_same_earnings(old self)
+
+  if @rows.at(name).backlog(topic).has_overflowed { return }
+  edit guest = @rows.at_to_edit(name)
+  edit backlog = guest.backlog(topic)
+  backlog.has_overflowed = backlog.size + line.size > max_backlog_size
+  entry = if backlog.has_overflowed { "* {topic.apology}\n" } else { "* {line}\n" }
+  backlog.size += entry.size
+  guest.news.add(entry)
+  tx.wake_all(bell(name))
 }
 
 pub fn Guests.has_news(self, name: Name) -> Bool { not @rows.at(name).news.is_empty() }
@@ -74,6 +125,7 @@ pub fn Guests.take_news(edit self, name: Name) -> Text {
   claim @has_same_earnings(old self)
 
   edit guest = @rows.at_to_edit(name)
-  guest.has_missed_news = false
+  guest.game = Backlog {}
+  guest.talk = Backlog {}
   replace(edit guest.news, "")
 }

@@ -55,6 +55,7 @@ fn State.run(edit self, edit tx: Tx, name: Name, command: Command, now: Monotoni
   }
 
   claim if command is :take_job(_) { (old @hotel).only_makes_way(name, now, @hotel) }
+  claim if command is :say(_) { @guests.has_only_heard_talk_since(old @guests) }
 
   // A job that's given up, or that a porter ends, pays nothing and costs nothing.
   claim if command is :give_up | :take_job(_) {
