@@ -473,3 +473,31 @@ test "a guest whose connection is full of talk still hears of a new job" {
       == ["* You missed some talk.", "* New on the board! Job 6"]
   })
 }
+
+const news_reply = "News arrives by itself, on lines that begin with a star."
+
+test "`news` doesn't walk, though `see` and `go news` do" {
+  with_server(() => {
+    start_jobs(["Ann"])
+    before = layout_seen_by("Ann")
+    for line in ["news", "NEWS"] {
+      expect send("Ann", line) == news_reply
+      expect layout_seen_by("Ann") == before
+    }
+
+    expect send("Ann", "see").contains("That's the outside wall")
+    expect send("Ann", "go news").count("Door g7:h8 turns") == 2
+  })
+}
+
+test "`news` gets the same reply in the lobby, and doesn't end a lean" {
+  with_server(() => {
+    start_jobs(["Ann"])
+    check_in("Bo")
+    expect send("Bo", "news") == news_reply
+    _ = send("Bo", "take")
+    _ = send("Bo", "nwnnn")
+    expect send("Bo", "news") == news_reply
+    expect send("Bo", "who").contains("Bo is at d5, leaning")
+  })
+}
