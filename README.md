@@ -48,7 +48,7 @@ guests who keep taking fresh jobs can still crowd the way in.
 | Command | |
 |-|-|
 | `jobs`, `take`, `take 3` | Read the board, and take the oldest job or the one that you name. |
-| `n`, `e`, `s`, `w`, `nne` | Step or push, once or several times. |
+| `n`, `e`, `s`, `w`, `nne` | Step or push, once or several times. `news` by itself isn't a path, so type `go news` for that one. |
 | `preview nne` | See what those steps would do. |
 | `drop`, `grab` | Stop towing your suitcase, or start again. |
 | `wedge n`, `unwedge`, `kick n` | Wedge the door on that side of you, take your wedge back, or kick out anyone's. |
@@ -74,6 +74,7 @@ Proved, for any layout of doors and any crowd:
 - **Tidying** never happens while anyone is out on a job, and changes no tips or jobs.
 - **Talk** never displaces news that's waiting for you, or uses any of the 16 KB for news of the game. News of the game that fits is always added to what's waiting. Sending it is only tested.
 - **A preview** changes nothing, sends nobody news, and reads just as the move does if you make it before anything else changes.
+- **`news`** changes nothing.
 
 The proofs cover what happens in the hotel, and not how a line is read or a reply is worded. Paying
 tips, writing replies and tidying aren't proved free of panics. A panic would undo that command and

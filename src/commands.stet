@@ -10,6 +10,7 @@ pub type Command =
   | doors
   | who
   | say(Text)
+  | news
   | help
   | quit
 
@@ -59,6 +60,7 @@ pub fn parse(line: Str) -> Command? {
     [] | ["look" | "l" | "map"] => :look
     ["doors"] => :doors
     ["who"] => :who
+    ["news"] => :news  // It would otherwise be a path.
     ["help" | "?"] => :help
     ["quit"] => :quit
     ["drop"] => :act(:drop)

@@ -47,7 +47,10 @@ pub fn State.answer(
 
 // Carries out a guest's command, and returns the reply.
 fn State.run(edit self, edit tx: Tx, name: Name, command: Command, now: MonotonicTime) -> Text {
-  claim if command is :act(:preview(_)) { identical(self, old self) and identical(tx, old tx) }
+  claim if command is :act(:preview(_)) | :news {
+    identical(self, old self) and identical(tx, old tx)
+  }
+
   claim if command is :give_up {
     every other: Name {
       @hotel.job_of(other) == if other == name { none } else { (old @hotel).job_of(other) }
@@ -76,6 +79,7 @@ fn State.run(edit self, edit tx: Tx, name: Name, command: Command, now: Monotoni
       @guests.tell_others(edit tx, name, "{name} says: {speech}")
       "You say: {speech}"
     }
+    :news => "News arrives by itself, on lines that begin with a star."
     :help => "{commands.help}\n{picture.legend}"
     :quit => "Do come round again."
   }
