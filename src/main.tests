@@ -501,3 +501,18 @@ test "`news` gets the same reply in the lobby, and doesn't end a lean" {
     expect send("Bo", "who").contains("Bo is at d5, leaning")
   })
 }
+
+const reserved_reply = "That name is reserved. What other name, please?"
+
+test "nobody is called You, Your, Help or Quit" {
+  with_server(() => {
+    _ = receive("Young")
+    for name in ["you", "YOUR", "help"] { expect send("Young", name) == reserved_reply }
+    expect send("Young", "Young").starts_with("Welcome, Young.")
+
+    _ = receive("other")
+    farewell = write_bytes("other", "quit\n", 1s)
+    expect farewell.bytes().utf8_lossy() == "Do come round again.\n\n" and farewell.is_closed()
+    expect send("Young", "who") == "Young is in the lobby, with $0 in tips."
+  })
+}
