@@ -516,3 +516,27 @@ test "nobody is called You, Your, Help or Quit" {
     expect send("Young", "who") == "Young is in the lobby, with $0 in tips."
   })
 }
+
+// The word in every mix of capital and small letters.
+fn spellings(word: Str) -> List<Text> {
+  if word.is_empty() { return [""] }
+  spellings(word[1..]).flat_map(rest => ["{word[..1]}{rest}", "{word[..1].upper_ascii()}{rest}"])
+}
+
+test "a reserved word isn't a name however it's typed, but the names nearest to it are" {
+  word = each("you", "your", "help", "quit")
+  with_server(() => {
+    for typed in spellings(word) + [" {word}\t\r"] {
+      _ = receive("caller")
+      reply = write_bytes("caller", "{typed}\n", 1s)
+      expect reply.bytes().utf8_lossy().trim_end()
+        == if word == "quit" { "Do come round again." } else { reserved_reply }
+      expect reply.is_closed() == (word == "quit")
+      close("caller")
+    }
+
+    for name in ["{word}s", "a{word}", "{word[..2]}"] {
+      expect send(name, name).contains("Welcome, ")
+    }
+  })
+}
