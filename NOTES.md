@@ -31,6 +31,7 @@ None.
 - Porters don't move trunks during play, so a walled-off room stays shut until the floor is empty.
 - Each guest has one wedge, which comes out when they use it elsewhere or return to the lobby.
 - A name is 1 to 16 letters, in any case, and belongs to one connection at a time. It and its tips last as long as the connection. Disconnecting gives up the job.
+- The names You, Your and Help are reserved. `quit` at the prompt for a name ends the connection.
 - The server takes 500 connections, and lines of 256 bytes. A connection is slowed to 10 lines a second, of any kind. It can save up a burst of 50, but doesn't start with one.
 - A guest who types nothing for 15 minutes is checked out, so that they don't block the way for good.
 - Talk and news of the game may each have 16 KB waiting for a guest. Past that, the guest misses that kind until they catch up, and is told once: "You missed some talk." or "You missed some news." What's passed on stays in order.

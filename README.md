@@ -81,7 +81,7 @@ tips, writing replies and tidying aren't proved free of panics. A panic would un
 disconnect its guest, or skip that round of the motors or of tidying.
 
 Only tested:
-- Reading commands, handing each to the right function, and reading the doors and gears from the plan.
+- Reading names and commands, refusing reserved names, handing each command to the right function, and reading the doors and gears from the plan.
 - The map, the wording of replies, which moves a push reports, and who hears what news.
 - That `drop` and `grab` stop and start towing.
 - That a wedge is named first among several causes of a jam.

@@ -41,6 +41,8 @@ pub const help = """
   help, quit
   """
 
+pub const farewell = "Do come round again."
+
 pub fn parse(line: Str) -> Command? {
   (first, rest) = line.trim().cut(' ')
   if first.equals_no_case_ascii("say") {

@@ -7,5 +7,8 @@ pub fn parse(line: Str) -> Name? {
   Name.of(name[..1].upper_ascii() + name[1..].lower_ascii())
 }
 
+// Replies call their reader "you", and someone who types "help" isn't giving their name.
+pub fn is_reserved(name: Name) -> Bool { name is "You" | "Your" | "Help" }
+
 expect parse(each("ann", " ANN ", "Ann")) == "Ann"
 expect parse(each("", "ann lee", "r2d2", "élan", "abcdefghijklmnopq")) is none

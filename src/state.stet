@@ -81,7 +81,7 @@ fn State.run(edit self, edit tx: Tx, name: Name, command: Command, now: Monotoni
     }
     :news => "News arrives by itself, on lines that begin with a star."
     :help => "{commands.help}\n{picture.legend}"
-    :quit => "Do come round again."
+    :quit => commands.farewell
   }
 }
 

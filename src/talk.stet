@@ -38,7 +38,7 @@ fn check_out(name: Name) {
 
 pub fn handle_connection(edit connection: Connection) {
   var allowance = first_allowance(Clock.monotonic())
-  stay = check_in(edit connection, edit allowance)
+  stay = check_in(edit connection, edit allowance) else return
   reply(edit connection, "Welcome, {stay.name}. {introduction}")
   loop {
     keep_pace(edit connection, edit allowance)
@@ -79,13 +79,24 @@ fn keep_pace(edit connection: Connection, edit allowance: Bucket) {
 // An empty line ends each reply.
 fn reply(edit connection: Connection, text: Str) { connection.send("{text}\n\n") }
 
-fn check_in(edit connection: Connection, edit allowance: Bucket) -> Stay {
+// Returns none if they quit instead.
+fn check_in(edit connection: Connection, edit allowance: Bucket) -> Stay? {
   reply(edit connection, "This is the Revolving Door Hotel. What name, please?")
   loop {
     keep_pace(edit connection, edit allowance)
     connection.mark_idle()
     name = names.parse(connection.read_line(max_line_size).utf8_lossy()) else {
       reply(edit connection, "A name is 1 to 16 letters from A to Z. What name, please?")
+      continue
+    }
+
+    if name == "Quit" {
+      reply(edit connection, commands.farewell)
+      return none
+    }
+
+    if names.is_reserved(name) {
+      reply(edit connection, "That name is reserved. What other name, please?")
       continue
     }
 
