@@ -459,6 +459,7 @@ test "newcomers who arrive at once each take a lingering guest's place, and not 
 }
 
 test "a guest whose connection is full of talk still hears of a new job" {
+  pause = each(0s, 2m, 14m)  // In a quiet hotel, she'd have a quarter of an hour.
   talkers: List<Str> = ["Cy", "Di", "Ed", "Flo", "Gus", "Hal", "Ivy", "Jo"]
   with_server(() => {
     for name in talkers + ["Ann", "Bo"] { check_in(name) }
@@ -468,9 +469,11 @@ test "a guest whose connection is full of talk still hears of a new job" {
     }
 
     _ = send("Bo", "take")
+    wait(pause)
     heard = receive("Ann").lines().filter(line => not line.contains(" says: "))
-    expect heard.map(line => line.cut(':').0)
-      == ["* You missed some talk.", "* New on the board! Job 6"]
+    posted = List.filled_by(1 + pause / 2m, at => "* New on the board! Job {6 + at}")
+    expect heard.first() == "* You missed some talk."
+    expect heard[1..].map(line => Text(line.cut(':').0)) == posted
   })
 }
 
