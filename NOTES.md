@@ -1,7 +1,7 @@
 # Notes
 
 ## Open questions
-None.
+- Does rule 11 cover a guest who isn't keeping up with their connection? For now the 16 KB limit on news of the game holds for them too. Talk can fill the network's buffers, which would otherwise have held some of that news, so they can reach the limit sooner.
 
 ## Rules that must always hold
 1. A push turns the whole linked group of doors, or none of them.
@@ -33,5 +33,5 @@ None.
 - A name is 1 to 16 letters, in any case, and belongs to one connection at a time. It and its tips last as long as the connection. Disconnecting gives up the job.
 - The names You, Your and Help are reserved. `quit` at the prompt for a name ends the connection.
 - The server takes 500 connections, and lines of 256 bytes. A connection is slowed to 10 lines a second, of any kind. It can save up a burst of 50, but doesn't start with one.
-- A guest who types nothing for 15 minutes is checked out, so that they don't block the way for good.
+- A guest who types nothing for 15 minutes is checked out, so that they don't block the way for good. While their connection is too full to write to, it's 15 minutes without reading that ends their stay.
 - Talk and news of the game may each have 16 KB waiting for a guest. Past that, the guest misses that kind until they catch up, and is told once: "You missed some talk." or "You missed some news." What's passed on stays in order.

@@ -19,6 +19,7 @@ README.md also called it proved that every motor turns clockwise. Two of the fou
 says so, so the words were corrected.
 
 ### For the owner to decide
+The owner has since settled the open question above, and these four have been mended.
 - **Five guests can shut everyone else out.** If they `take` and stand still, the rest get "Every way in from the lobby is crowded", for 15 minutes or for as long as the five type anything. A guest who lingers at the south wall could be sent back to the lobby instead.
 - **Chat can crowd out news of the game.** The pace is for each connection, so when 100 speak at once, even a guest who reads promptly misses news, which could be of a delivery. Speech could be dropped first, or paced for each address.
 - **Some words are paths.** `news` and `see` move a guest who's out on a job. They could be refused unless they follow `go`.

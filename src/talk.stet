@@ -25,6 +25,7 @@ pub const options: listener.Options = listener.Options {
   max_connections: 500,
   memory_per_connection: 64 << 10,
   idle_timeout: 15m,
+  write_timeout: 15m,  // With less, others could end a connection by filling it with talk.
   shutdown_timeout: 4s,
   limits: tasks.Limits { cpu: :per_slice(10s), memory: 64 << 20 },
 }
