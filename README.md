@@ -72,7 +72,7 @@ Proved, for any layout of doors and any crowd:
 - **Deliveries.** After each step and each motor's turn, whoever caused it, just those guests who have reached their room with their suitcase deliver. Each is tipped once, by their job's amount, and no command or motor changes tips in any other way.
 - **Giving up** always puts a checked-in guest in the lobby, and takes their suitcase and their wedge off the floor. Nothing in the command can panic, which would undo it. It costs nothing, and ends nobody else's job.
 - **Tidying** never happens while anyone is out on a job, and changes no tips or jobs.
-- **Talk** never displaces news that's waiting for you, or uses any of the 16 KB for news of the game. News of the game that fits is always added to what's waiting. Sending it is only tested. If you aren't reading, talk can still fill your connection, and then those 16 KB are all the room there is.
+- **Talk** never displaces news that's waiting for you, or uses any of the 16 KB for news of the game. Until news of the game itself overruns that, each line of it for you is queued. Sending it is only tested. If you aren't reading, talk can still fill your connection, and then those 16 KB are all the room there is.
 - **A preview** changes nothing, sends nobody news, and reads just as the move does if you make it before anything else changes.
 - **`news`** changes nothing.
 
