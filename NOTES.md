@@ -1,7 +1,7 @@
 # Notes
 
 ## Open questions
-- Does rule 11 cover a guest who isn't keeping up with their connection? For now the 16 KB limit on news of the game holds for them too. Talk can fill the network's buffers, which would otherwise have held some of that news, so they can reach the limit sooner.
+- Should a guest call for a shove that wouldn't sweep their suitcase? For now they do, whenever it's beside any heavy door, and the directions are those that go with their lean. If no wing then meets the suitcase, whoever answers the call earns nothing.
 
 ## Rules that must always hold
 1. A push turns the whole linked group of doors, or none of them.
@@ -10,17 +10,25 @@
 4. Nobody lands on an occupied square, and no door makes anyone or anything vanish.
 5. However stuck I am, giving up my job takes me back to the lobby.
 6. A preview changes nothing, and shows just what the move would do if I made it now.
-7. The lobby always has a job for me, and I'm tipped once, when my suitcase and I both reach the room.
+7. The lobby always has a job for me, and I'm tipped once for it, when my suitcase and I both reach the room, unless it's a grand suitcase that's still waiting.
 8. My suitcase and I are on the floor exactly when I have a job, and I only lean on a wing that's beside me.
 9. A porter only ends my job if I'm lingering, and a guest who had no way in gets in by it. Nobody's tips change.
 10. If everyone who has anything on row 8 is lingering, I can take any job on the board from the lobby.
-11. However much the others say, it never makes me miss news of the game.
+11. However much the others say or call for a shove, it never makes me miss news of the game that's waiting for me at the server.
+12. A grand suitcase is only delivered after a heavy door has swept it during that job.
+13. A delivery pays out exactly its job's tip, once, and only to its guest and to those who really shoved for it.
+14. The board always has one grand job and four ordinary ones.
 
 ## Other rules
 - The lobby is off the floor, and has room for everyone. A delivery takes the guest back there.
 - A guest enters on two free squares along the south wall, with no wing between them. If there are none, and a porter can't free any, the job stays on the board and they try again.
-- The board has five jobs. One that's taken is replaced at once, and the oldest is replaced every two minutes. One that's given up is gone, and costs nothing.
-- A delivery counts whoever caused it, be it a stranger or a motor, and the tip goes to the guest who has the job.
+- The board has five jobs, and at first job 5 is the grand one. One that's taken is replaced at once, and the oldest every two minutes, each by one of its own kind. One that's given up is gone, and costs nothing.
+- A delivery counts whoever caused it, be it a stranger or a motor, and the tip goes to the guest who has the job, less any helpers' shares.
+- "It has yet to be swept by a heavy door." follows the line "Your suitcase is … at …". News, jams and other guests' replies that mention the suitcase don't gain it.
+- A guest calls for a shove even when someone is shoving against them, but not when the heavy doors jam.
+- A helper whose share rounds down to $0 is still told of it.
+- A helper whose `take` has a porter end the grand job reads that it's off in their reply.
+- A guest reads of their own suitcase being ready, and of their own share, but not of anyone else's.
 - The steps on one line happen with nothing in between. They end at the first that's stopped, or at a delivery, and the earlier ones stand.
 - A preview doesn't foresee the motors or other guests.
 - A guest changes places with their own suitcase by stepping into it. Other guests and their suitcases are in the way. A suitcase stays behind when its guest changes places with a trunk.
