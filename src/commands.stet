@@ -1,10 +1,11 @@
 // What a guest can type.
 import ./grid { Direction }
+import ./jobs { Choice }
 
 pub type Command =
   | act(Action)
   | jobs
-  | take_job(Int?)
+  | take_job(Choice)
   | give_up
   | look
   | doors
@@ -26,7 +27,8 @@ pub type Action =
 
 pub const help = """
   jobs           read the lobby's board
-  take [NUMBER]  take that job, or else the oldest, and enter the maze
+  take [NUMBER]  take that job, or the oldest ordinary one, and enter the maze
+  take grand     take the grand job, which takes two and pays them both
   n, e, s, w     take a step, or several, as in 'nne'. Step into a wing to push
   preview STEPS  see what those steps would do, as in 'preview nne' or 'p nne'
   drop, grab     stop towing your suitcase, or start again
@@ -56,8 +58,9 @@ pub fn parse(line: Str) -> Command? {
   words = lowered.words().list()
   match words {
     ["jobs"] => :jobs
-    ["take"] => :take_job(none)
-    ["take", number] => :take_job(try number.to_int())
+    ["take"] => :take_job(:oldest_ordinary)
+    ["take", "grand"] => :take_job(:grand)
+    ["take", number] => :take_job(:number(try number.to_int()))
     ["give", "up"] | ["giveup" | "lobby"] => :give_up
     [] | ["look" | "l" | "map"] => :look
     ["doors"] => :doors

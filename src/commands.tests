@@ -1,7 +1,8 @@
 expect parse(each("who", " WHO ")) == :who
 expect parse("Say  Hold the door! ") == :say("Hold the door!")
 expect parse(each("dance", "who else", "say", "say  ", "say a\rb", "say \u{1b}[2J")) is none
-expect parse("take") == :take_job(none) and parse("take 12") == :take_job(12)
+expect parse("take") == :take_job(:oldest_ordinary) and parse("take 12") == :take_job(:number(12))
+expect parse(each("take grand", "Take  GRAND")) == :take_job(:grand)
 expect parse(each("take five", "take 99999999999999999999")) is none
 expect parse(each("give up", "giveup", "lobby")) == :give_up
 expect parse(each("", " ", "l", "look", "map")) == :look

@@ -543,3 +543,35 @@ test "a reserved word isn't a name however it's typed, but the names nearest to 
     }
   })
 }
+
+// The numbers of the jobs on the board, as in "1 2 3 4 5 (grand)".
+fn board_seen_by(name: Str) -> Text {
+  lines = send(name, "jobs").lines().filter(line => line.starts_with("Job "))
+  numbers = lines.map(line => {
+    "{line.cut(':').0[4..]}{if line.contains("a grand suitcase") { " (grand)" } else { "" }}"
+  })
+
+  numbers.join(" ")
+}
+
+test "a bare `take` passes over the grand job, which is replaced by another" {
+  with_server(() => {
+    check_in("Ann")
+    expect board_seen_by("Ann") == "1 2 3 4 5 (grand)"
+    for number in [1, 2, 3, 4, 6] {
+      expect send("Ann", "take").contains("Job {number}: a suitcase of")
+      _ = send("Ann", "give up")
+    }
+
+    expect send("Ann", each("take grand", "take 5")).contains("Job 5: a grand suitcase of")
+    expect board_seen_by("Ann") == "7 8 9 10 11 (grand)"
+  })
+}
+
+test "a grand job that ages off is replaced by another" {
+  with_server(() => {
+    check_in("Ann")
+    wait(11m)
+    expect board_seen_by("Ann") == "6 7 8 9 10 (grand)"
+  })
+}

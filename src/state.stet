@@ -7,7 +7,7 @@ import ./commands { Action, Command }
 import ./grid { Direction }
 import ./guests { Guests }
 import ./hotel { Event, Hotel, Report }
-import ./jobs { Board }
+import ./jobs { Board, Choice }
 import ./names { Name }
 import ./narration
 import ./picture
@@ -70,7 +70,7 @@ fn State.run(edit self, edit tx: Tx, name: Name, command: Command, now: Monotoni
   match command {
     :act(action) => @act(edit tx, name, action)
     :jobs => @list_jobs()
-    :take_job(number) => @take_job(edit tx, name, number, now)
+    :take_job(choice) => @take_job(edit tx, name, choice, now)
     :give_up => @give_up(name)
     :look => look(@hotel, name)
     :doors => narration.of_machinery(@hotel.floor, name)
@@ -205,7 +205,7 @@ fn State.list_guests(self) -> Text {
 
 fn State.list_jobs(self) -> Text { @board.jobs.map(job => "{job}").join("\n") }
 
-fn State.take_job(edit self, edit tx: Tx, name: Name, number: Int?, now: MonotonicTime) -> Text {
+fn State.take_job(edit self, edit tx: Tx, name: Name, choice: Choice, now: MonotonicTime) -> Text {
   claim @guests.has_same_earnings(old @guests)
   claim (old @hotel).only_makes_way(name, now, @hotel)
 
@@ -213,21 +213,15 @@ fn State.take_job(edit self, edit tx: Tx, name: Name, number: Int?, now: Monoton
   spec can_get_in = (old @hotel).has_a_way_in() or (old @hotel).all_on_row_8_linger(now)
   claim if (old @hotel).is_in_lobby(name) and can_get_in {
     every position, job in old @board.jobs {
-      if number == job.number or (number is none and position == 0) {
+      if (old @board).is_chosen(position, choice) {
         @hotel.job_of(name) == job and every posted in @board.jobs { posted.number != job.number }
       }
     }
   }
 
-  position = @board.jobs.find_where(job => number is none or number == job.number)
-    else return "That job isn't on the board. Type 'jobs' to see which are."
+  position =
+    @board.find(choice) else return "That job isn't on the board. Type 'jobs' to see which are."
   job = @board.jobs[position]
-
-  // No other job on the board fits what was asked for.
-  prove every at, posted in @board.jobs {
-    if number == posted.number or (number is none and at == 0) { at == position }
-  }
-
   if @hotel.is_in_lobby(name) { @call_porter(edit tx, name, now) }
   @hotel.enter(name, job, now) catch refusal {
     return match refusal {

@@ -30,7 +30,7 @@ fn random_command(edit rng: Rng) -> Command {
     4 | 5 => :act(:wedge(path[0]))
     6 | 7 => :act(:unwedge)
     8 | 9 => :act(:kick(path[0]))
-    10..=14 => :take_job(none)
+    10..=14 => :take_job(:oldest_ordinary)
     15..=19 => :act(:go([:north]))
     else => :act(:go(path))
   }
@@ -116,8 +116,8 @@ test "a lone guest can deliver job after job, to every room, and is tipped once 
   set_time_limit(120s)
   var state = opening_day(1, ["Ann", "Bo"]), tx = Tx.for_test(), earned = 0, rooms = Set<Int>()
   while rooms.size < plan.rooms.size {
-    job = state.board.jobs[0]
-    _ = state.obey("Ann", :take_job(job.number))
+    job = state.board.jobs.filter(posted => not posted.is_grand)[0]
+    _ = state.obey("Ann", :take_job(:number(job.number)))
     route = find_route(state.hotel) else panic("there's no way to the room")
     for action in route { _ = state.obey("Ann", :act(action)) }
 
@@ -164,7 +164,7 @@ test "the best tipped guest is listed first, and ties go by name" {
 
 test "a guest is told whether their suitcase will follow" {
   var state = opening_day(1, ["Ann"])
-  expect state.obey("Ann", :take_job(none)).ends_with("Your suitcase is in tow at h8.")
+  expect state.obey("Ann", :take_job(:oldest_ordinary)).ends_with("Your suitcase is in tow at h8.")
   _ = state.obey("Ann", :act(:drop))
   expect state.obey("Ann", :act(:go([:west]))).ends_with("Your suitcase is dropped at h8.")
   _ = state.obey("Ann", :act(:grab))
@@ -194,7 +194,7 @@ test "a guest hears just the same news of the game, however much the others say"
       command = if rng.below(4) == 0 {
         Command.give_up
       } else if quiet.hotel.is_in_lobby(name) {
-        :take_job(none)
+        :take_job(:oldest_ordinary)
       } else {
         random_command(edit rng)
       }
