@@ -34,23 +34,26 @@ fn Hotel.arrivals(self) -> List<Name> {
   }
 
   @errands.filter_map((name, errand) => {
-    if @has_arrived(name, errand.job.room.mat) { name } else { none }
+    if @has_arrived(name, errand) { name } else { none }
   })
 }
 
-fn Hotel.has_arrived(self, name: Name, mat: Square) -> Bool {
-  proved require @job_of(name)?.room.mat == mat
+fn Hotel.has_arrived(self, name: Name, errand: Errand) -> Bool {
+  proved require @errands.get(name) == errand
   claim never panics
   claim result == @is_at_room(name)
 
+  if errand.is_waiting() { return false }
+  mat = errand.job.room.mat
   (guest, suitcase) = (@square_of(name), @floor.places[:suitcase(name)])
   (guest == mat or suitcase == mat) and @floor.is_within_reach(guest, suitcase)
 }
 
 // Either the guest or their suitcase is on the mat, and the other is next to it with no wing
-// between.
+// between. That doesn't count for a grand suitcase until it has been swept.
 spec fn Hotel.is_at_room(self, name: Name) -> Bool {
   @errands.get(name) is some(errand)
+    and (errand.is_swept or not errand.job.is_grand)
     and @floor.places.get(:guest(name)) is some(guest)
     and @floor.places.get(:suitcase(name)) is some(suitcase)
     and (guest == errand.job.room.mat or suitcase == errand.job.room.mat)

@@ -1,6 +1,6 @@
 // The rules of play for guests who are out on a job. Anyone else is in the lobby, which is off the
 // floor and has room for everybody.
-part deliveries, lingering, moves, outcomes, porters, wedging
+part deliveries, grand, lingering, moves, outcomes, porters, wedging
 
 import ./doors { Group }
 import ./floor { Floor, Jam, Thing, Turn }
@@ -13,6 +13,8 @@ pub data Errand {
   taken_at: MonotonicTime,
   is_towing: Bool = true,
   lean: Side? = none,  // the wing of a heavy door that they're pushing, while they wait for help
+  is_swept: Bool = false,  // whether the heavy doors have swept a grand suitcase
+  helpers: List<Name> = [],  // the other guests whose shove did that
 }
 
 pub type Hotel { pub readonly floor: Floor, pub readonly errands: Map<Name, Errand> = Map() }

@@ -339,3 +339,57 @@ test "a porter sends back whom the model does, as if they had given up" {
 
   expect sizes == Set.of([0, 1, 2])
 }
+
+const grand_job = Job { ..job, tip: 28, is_grand: true }
+
+// These guests are out on `grand_job` instead.
+fn staged_grand(drawing: Str, couriers: [Name]) -> Hotel {
+  var hotel = staged(drawing)
+  for name in couriers { hotel.errands[name].job = grand_job }
+  hotel
+}
+
+test "one turn can ready two suitcases, whose guests help each other" {
+  var hotel = staged_grand(
+    """
+      +----------------
+      | A | a   b | B
+      |   H       H
+      """,
+    ["Ann", "Bo"],
+  )
+  _ = hotel.go("Ann", [:east])
+  expect hotel.go("Bo", [:west]).events.last_items(4)
+    == [:readied("Ann"), :helped("Ann", "Bo"), :readied("Bo"), :helped("Bo", "Ann")]
+}
+
+test "the heavy doors don't ready a suitcase that they miss, or an ordinary one" {
+  var hotel = staged_grand(
+    """
+      +----------------
+      | A | .   b | B
+      |   H       H
+      | a
+      """,
+    ["Ann"],
+  )
+  _ = hotel.go("Ann", [:east])
+  expect hotel.go("Bo", [:west]).events[1..].all(event => event is :carried(_, _, _))
+  expect where_are(hotel.floor, [ann, anns_suitcase, bos_suitcase]) == "b1 a2 c2"
+  expect hotel.errands["Ann"].is_waiting()
+  expect hotel.errands.all((_, errand) => errand.helpers.is_empty())
+}
+
+test "no other door readies a suitcase" {
+  mark = each("o", "1", "M")
+  var hotel = staged_grand(
+    """
+      +--------
+      | A | a
+      |   {mark}
+      """,
+    ["Ann"],
+  )
+  _ = if mark == "M" { hotel.run_motors() } else { hotel.go("Ann", [:east]).events }
+  expect where_are(hotel.floor, [anns_suitcase]) == "b2" and hotel.errands["Ann"].is_waiting()
+}

@@ -575,3 +575,67 @@ test "a grand job that ages off is replaced by another" {
     expect board_seen_by("Ann") == "6 7 8 9 10 (grand)"
   })
 }
+
+// Ann takes the grand job, and Bo and Cy are in the lobby. The motors first turn at five seconds.
+fn with_grand_job(scenario: fn()) {
+  Random.below.answer_next(11)  // This seeds the board.
+  with_server(() => {
+    for name in ["Ann", "Bo", "Cy"] { check_in(name) }
+    expect send("Ann", "take grand").lines().last_items(3) == [
+      "Job 5: a grand suitcase of top hats to room 303 at j1, for $28. It takes two.",
+      "You're at g8. Your suitcase is in tow at h8.",
+      waiting,
+    ]
+
+    for name in ["Bo", "Cy"] {
+      expect receive(name).starts_with("* New on the board! Job 6:")
+    }
+
+    scenario()
+  })
+}
+
+const waiting = "It has yet to be swept by a heavy door."
+const ready = "Your grand suitcase is ready for its room."
+const earns_a_share = "Your shove earns you a share of Ann's tip."
+
+test "a grand suitcase isn't delivered while it's waiting, and the path goes on" {
+  with_grand_job(() => {
+    expect send("Ann", "preview enneweeenensnnenwnwww").contains("You're at i1.")
+    expect send("Ann", "enneweeenensnnenwnww")
+      .ends_with("You're at j1. Your suitcase is in tow at k1.\n{waiting}")
+    expect send("Ann", "who").starts_with("Ann is at j1, with $0 in tips.")
+  })
+}
+
+test "a shove readies a grand suitcase, though a preview of it doesn't" {
+  with_grand_job(() => {
+    _ = send("Ann", "enneweenwnee")
+    _ = send("Bo", "take")
+    expect send("Bo", "wwnwnnn").contains("and Ann is shoving against you.")
+    preview = send("Bo", "preview e")
+    expect preview.lines().has(earns_a_share) and not preview.contains(ready)
+    expect receive("Ann") == "" and send("Ann", "look").ends_with(waiting)
+
+    expect preview
+      == "If you did that now:\n{send("Bo", "e")}\nThat was a preview. Nothing has moved."
+    expect receive("Ann").lines()
+      == ["* Bo's push carries you to k4.", "* Bo's push carries your suitcase to j4.", "* {ready}"]
+
+    expect not send("Ann", "look").contains(waiting)
+  })
+}
+
+test "a shove that jams doesn't ready a grand suitcase, and the next one is waiting again" {
+  with_grand_job(() => {
+    _ = send("Ann", "enneweenwnee")
+    _ = send("Ann", "wedge e")
+    _ = send("Bo", "take")
+    expect send("Bo", "wwnwnne").contains("Jammed! Door j4:k5 is held by Ann's wedge.")
+    expect send("Ann", "look").ends_with(waiting)
+    _ = send("Ann", "unwedge")
+    expect send("Bo", "e").lines().has(earns_a_share)
+    expect send("Ann", "give up").contains(ready)
+    expect send("Ann", "take grand").ends_with(waiting)
+  })
+}

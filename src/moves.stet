@@ -5,6 +5,8 @@ pub type Event =
   | pushed(door: Pivot, spin: Spin, linked: List<Pivot>)
   | carried(pusher: Name?, thing: Thing, to: Square)  // With no pusher, a motor did it.
   | kicked(kicker: Name, owner: Name, door: Pivot)
+  | readied(courier: Name)
+  | helped(courier: Name, helper: Name)
   | delivered(name: Name, job: Job)
 
 // Why a step wasn't taken.
@@ -144,7 +146,8 @@ fn Hotel.push(edit self, name: Name, side: Side) -> List<Event> fails Stop {
   prove (old self).asks_for(name, side, turn)
   rides = @turn(turn, name) catch jam { fail Stop.jammed(jam) }
   linked = @floor.pivots_of(turn.group).filter(pivot => pivot != side.pivot)
-  [Event.pushed(side.pivot, side.spin, linked)] + rides
+  readied = if door.group.drive is :heavy { @ready_suitcases(rides, pushers) } else { [] }
+  [Event.pushed(side.pivot, side.spin, linked)] + rides + readied
 }
 
 fn Hotel.squares_of(self, guests: [Name]) -> List<Square> {

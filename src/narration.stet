@@ -5,7 +5,9 @@ import ./hotel { Event, Hotel, Report, Stop, WedgeRefusal }
 import ./names { Name }
 
 pub fn of_report(report: Report, reader: Name) -> List<Text> {
-  var lines = report.events.map(event => of_event(event, reader))
+  var lines = report.events
+    .filter(event => not is_private(event) or concerns(event) == reader)
+    .map(event => of_event(event, reader))
   if report.stop is some(stop) { lines.push(of_stop(stop, reader)) }
   lines
 }
@@ -28,6 +30,8 @@ pub fn of_event(event: Event, reader: Name) -> Text {
       subject = if kicker == reader { "You kick" } else { "{kicker} kicks" }
       "{subject} {whose(owner, reader)} wedge out of door {door}."
     }
+    :readied(_) => "Your grand suitcase is ready for its room."
+    :helped(courier, _) => "Your shove earns you a share of {courier}'s tip."
     :delivered(name, job) => {
       courier = of_guest(name, reader)
       "Delivered! Room {job.room.number} sends {courier} back to the lobby with a ${job.tip} tip."
@@ -40,9 +44,13 @@ pub fn concerns(event: Event) -> Name? {
   match event {
     :carried(_, :guest(name) | :suitcase(name), _) | :kicked(_, name, _) | :delivered(name, _) =>
       name
+    :readied(name) | :helped(_, name) => name
     :carried(_, :trunk(_), _) | :pushed(_, _, _) => none
   }
 }
+
+// Only the guest whom it concerns reads of such an event, whoever caused it.
+fn is_private(event: Event) -> Bool { event is :readied(_) | :helped(_, _) }
 
 fn of_stop(stop: Stop, reader: Name) -> Text {
   match stop {

@@ -191,7 +191,9 @@ fn status(seen: Hotel, name: Name) -> Text {
     (false, true) => "out of reach"
   }
 
-  "{errand.job}\nYou're {narration.whereabouts(seen, name)}. Your suitcase is {grip} at {suitcase}."
+  places = "You're {narration.whereabouts(seen, name)}. Your suitcase is {grip} at {suitcase}."
+  reminder = if errand.is_waiting() { "\nIt has yet to be swept by a heavy door." } else { "" }
+  "{errand.job}\n{places}{reminder}"
 }
 
 // The best tipped come first.
