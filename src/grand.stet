@@ -19,3 +19,14 @@ fn Hotel.ready_suitcases(edit self, rides: [Event], team: [Name]) -> List<Event>
 
   events
 }
+
+// What the guest's helpers have to be told, if the job ends without a delivery.
+pub fn Hotel.lost_shares(self, courier: Name) -> List<Event> {
+  errand = @errands.get(courier) else return []
+  errand.helpers.map(helper => Event.called_off(courier, helper))
+}
+
+// A guest who checks out is a helper no longer, so their share can't go to whoever takes the name.
+pub fn Hotel.forget_helper(edit self, name: Name) {
+  for _, edit errand in @errands { errand.helpers.retain(helper => helper != name) }
+}

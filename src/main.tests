@@ -639,3 +639,53 @@ test "a shove that jams doesn't ready a grand suitcase, and the next one is wait
     expect send("Ann", "take grand").ends_with(waiting)
   })
 }
+
+const no_share = "Ann's grand job is off, so there's no share."
+
+// Ann leans on door j4:k5, and Bo's shove readies her suitcase.
+fn bo_shoves_with_ann() {
+  _ = send("Ann", "enneweenwnee")
+  _ = send("Bo", "take")
+  expect send("Bo", "wwnwnne").lines().has(earns_a_share)
+}
+
+// Ann stands beside door j4:k5, and Bo and Cy ready her suitcase without her.
+fn bo_and_cy_shove() {
+  expect not send("Ann", "enneweenwne").contains("leaning")
+  _ = send("Bo", "take")
+  _ = send("Bo", "wwnwnne")
+  _ = send("Cy", "take")
+  expect send("Cy", "nwwnnn").lines().has(earns_a_share)
+  expect receive("Bo").ends_with("* {earns_a_share}")
+}
+
+// Everyone's tips, as in "Ann $21, Bo $7".
+fn tips_seen_by(name: Str) -> Text {
+  lines = send(name, "who").lines().filter(line => not line.starts_with("* "))
+  lines.map(line => "{line.cut(' ').0} {line.split(' ').list().last_items(3)[0]}").join(", ")
+}
+
+test "a helper hears that a grand job is off, however its guest leaves it" {
+  with_grand_job(() => {
+    bo_shoves_with_ann()
+    leaving = each("give up", "quit", "hang up")
+    if leaving == "hang up" {
+      close("Ann")
+    } else {
+      expect not send("Ann", leaving).contains("share")
+    }
+
+    expect receive("Bo") == "* {no_share}" and not receive("Cy").contains("share")
+    expect tips_seen_by("Bo") == "{if leaving == "give up" { "Ann $0, " } else { "" }}Bo $0, Cy $0"
+  })
+}
+
+test "whoever takes a helper's name doesn't hear that the job is off" {
+  with_grand_job(() => {
+    bo_and_cy_shove()
+    close("Cy")
+    check_in("Cy")
+    _ = send("Ann", "give up")
+    expect receive("Bo") == "* {no_share}" and receive("Cy") == ""
+  })
+}

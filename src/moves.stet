@@ -7,6 +7,7 @@ pub type Event =
   | kicked(kicker: Name, owner: Name, door: Pivot)
   | readied(courier: Name)
   | helped(courier: Name, helper: Name)
+  | called_off(courier: Name, helper: Name)
   | delivered(name: Name, job: Job)
 
 // Why a step wasn't taken.

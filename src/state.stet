@@ -25,11 +25,12 @@ pub fn new(seed: Int) -> SharedState<State> {
   shared_state.new(State { hotel: Hotel(plan.drawing), board: Board(seed) }, State.visit_tables)
 }
 
-pub fn State.check_out(edit self, name: Name) {
+pub fn State.check_out(edit self, edit tx: Tx, name: Name) {
   claim never panics except [shared_state.Table.remove]
   claim @hotel.is_in_lobby(name) and not @guests.has(name)
 
-  @hotel.return_to_lobby(name)
+  @call_off(edit tx, name)
+  @hotel.forget_helper(name)
   @guests.check_out(name)
 }
 
@@ -71,7 +72,7 @@ fn State.run(edit self, edit tx: Tx, name: Name, command: Command, now: Monotoni
     :act(action) => @act(edit tx, name, action)
     :jobs => @list_jobs()
     :take_job(choice) => @take_job(edit tx, name, choice, now)
-    :give_up => @give_up(name)
+    :give_up => @give_up(edit tx, name)
     :look => look(@hotel, name)
     :doors => narration.of_machinery(@hotel.floor, name)
     :who => @list_guests()
@@ -157,7 +158,7 @@ spec fn State.pays_for_finished_jobs(self, next: State) -> Bool {
   }
 }
 
-// Pays the tips, and tells each guest what has happened to them. The actor reads it in their reply.
+// Pays the tips, and passes on the news.
 fn State.settle(edit self, edit tx: Tx, events: [Event], actor: Name?) {
   claim every name: Name {
     @guests.earnings(name) == (old @guests).earnings(name) + hotel.tips_in(events, name)
@@ -169,6 +170,14 @@ fn State.settle(edit self, edit tx: Tx, events: [Event], actor: Name?) {
     }
 
     if event is :delivered(courier, job) { @guests.tip(courier, job.tip) }
+  }
+
+  @announce(edit tx, events, actor)
+}
+
+// Tells each guest what has happened to them. The actor reads it in their reply.
+fn State.announce(edit self, edit tx: Tx, events: [Event], actor: Name?) {
+  for event in events {
     if narration.concerns(event) is some(name) and name != actor {
       @guests.tell(edit tx, name, narration.of_event(event, name))
     }
@@ -224,7 +233,7 @@ fn State.take_job(edit self, edit tx: Tx, name: Name, choice: Choice, now: Monot
   position =
     @board.find(choice) else return "That job isn't on the board. Type 'jobs' to see which are."
   job = @board.jobs[position]
-  if @hotel.is_in_lobby(name) { @call_porter(edit tx, name, now) }
+  events = if @hotel.is_in_lobby(name) { @call_porter(edit tx, name, now) } else { [] }
   @hotel.enter(name, job, now) catch refusal {
     return match refusal {
       :has_a_job => "You have a job already. Deliver it, or 'give up'."
@@ -233,13 +242,20 @@ fn State.take_job(edit self, edit tx: Tx, name: Name, choice: Choice, now: Monot
   }
 
   @replace_job(edit tx, position)
-  look(@hotel, name)
+  recount(@hotel, Report { events }, name)
 }
 
-fn State.call_porter(edit self, edit tx: Tx, newcomer: Name, now: MonotonicTime) {
+// Returns the shares that are lost with the jobs that it ends. One may be the newcomer's.
+fn State.call_porter(edit self, edit tx: Tx, newcomer: Name, now: MonotonicTime) -> List<Event> {
+  before = @hotel
+  var events = List<Event>()
   for name in @hotel.make_way(now) {
     @guests.tell(edit tx, name, "A porter shows you back to the lobby, to let {newcomer} in.")
+    events.append(before.lost_shares(name))
   }
+
+  @announce(edit tx, events, newcomer)
+  events
 }
 
 pub fn State.replace_oldest_job(edit self, edit tx: Tx) { @replace_job(edit tx, 0) }
@@ -255,11 +271,17 @@ fn State.replace_job(edit self, edit tx: Tx, position: Size) {
   }
 }
 
-fn State.give_up(edit self, name: Name) -> Text {
+fn State.give_up(edit self, edit tx: Tx, name: Name) -> Text {
   claim never panics
   claim @hotel.is_in_lobby(name)
 
   if @hotel.is_in_lobby(name) { return "You're in the lobby already." }
-  @hotel.return_to_lobby(name)
+  @call_off(edit tx, name)
   "A porter takes your suitcase, and shows you back to the lobby.\n{@list_jobs()}"
+}
+
+// Ends the guest's job without a delivery, if they have one.
+fn State.call_off(edit self, edit tx: Tx, name: Name) {
+  @announce(edit tx, @hotel.lost_shares(name), name)
+  @hotel.return_to_lobby(name)
 }

@@ -208,3 +208,38 @@ test "a guest hears just the same news of the game, however much the others say"
     expect noisy.catch_up(reader).filter(line => not is_talk(line)) == quiet.catch_up(reader)
   }
 }
+
+// Types each line, and returns the last reply.
+fn State.play(edit self, name: Name, lines: [Str], now: MonotonicTime = dawn) -> Text {
+  var reply = ""
+  for line in lines {
+    reply = @obey(name, commands.parse(line) else panic("it's no command"), now)
+  }
+
+  reply
+}
+
+// Ann has a grand job for $28 at j1. Bo's shove has readied it, and he's back in the lobby.
+fn after_bos_shove(others: [Name]) -> State {
+  var state = opening_day(11, ["Ann", "Bo"] + others)
+  _ = state.play("Ann", ["take grand", "enneweenwnee"])
+  _ = state.play("Bo", ["take", "wwnwnne", "give up"])
+  expect state.hotel.errands["Ann"].helpers == ["Bo"]
+  state
+}
+
+test "a helper is told once when a porter ends a grand job, in their reply if they called him" {
+  crowd: List<Name> = ["Cy", "Di", "Ed", "Flo"]
+  newcomer: Name = each("Bo", "Ivy")
+  var state = after_bos_shove(crowd + ["Ivy"])
+  expect state.play("Ann", ["nnesssssse"]).contains("You're at m8.")
+  for name in crowd { _ = state.play(name, ["take"], dawn + 30s) }
+  _ = state.catch_up("Bo")
+
+  no_share = "Ann's grand job is off, so there's no share."
+  reply = state.play(newcomer, ["take"], dawn + 60s)
+  expect state.hotel.is_in_lobby("Ann") and state.guests.tips("Bo") == 0
+  expect reply.count(no_share) == if newcomer == "Bo" { 1 } else { 0 }
+  expect state.catch_up("Bo").count(line => line == "* {no_share}")
+    == if newcomer == "Bo" { 0 } else { 1 }
+}

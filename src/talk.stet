@@ -34,7 +34,7 @@ pub const options: listener.Options = listener.Options {
 unique type Stay { name: Name } cleanup check_out(name)
 
 fn check_out(name: Name) {
-  shared_state.change(Shared, (state, _) => state.check_out(name))
+  shared_state.change(Shared, (state, tx) => state.check_out(edit tx, name))
 }
 
 pub fn handle_connection(edit connection: Connection) {
