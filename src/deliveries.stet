@@ -20,11 +20,18 @@ fn Hotel.deliver(edit self) -> List<Event> {
     invariant (old self).accounts_for_jobs(events, self)
 
     prove not couriers[..done].has(name)
-    events.push(:delivered(name, @errands[name].job))
+    events.append(@errands[name].payments(name))
     @return_to_lobby(name)
   }
 
   events
+}
+
+// Divides the tip between the guest who has the job and their helpers.
+fn Errand.payments(self, courier: Name) -> List<Event> {
+  share = if @helpers.is_empty() { 0 } else { @job.offer() / @helpers.size }
+  shares = @helpers.map(helper => Event.shared(courier, helper, share))
+  [Event.delivered(courier, @job, @job.tip - share * @helpers.size)] + shares
 }
 
 fn Hotel.arrivals(self) -> List<Name> {
@@ -70,7 +77,7 @@ pub spec fn Hotel.job_of(self, name: Name) -> Job? { @errands.get(name)?.job }
 pub spec fn Hotel.accounts_for_jobs(self, events: [Event], next: Hotel) -> Bool {
   every name: Name {
     (next.is_in_lobby(name) or next.job_of(name) == @job_of(name))
-      and tips_in(events, name) == @tip_earned(name, next)
+      and paid_for(events, name) == @tip_earned(name, next)
   }
 }
 
@@ -79,8 +86,20 @@ pub spec fn Hotel.tip_earned(self, name: Name, next: Hotel) -> Int {
   if @job_of(name) is some(job) and next.is_in_lobby(name) { job.tip } else { 0 }
 }
 
-pub spec fn tips_in(events: [Event], name: Name) -> Int { events.sum(event => tip_in(event, name)) }
-
-pub spec fn tip_in(event: Event, name: Name) -> Int {
-  if event is :delivered(courier, job) and courier == name { job.tip } else { 0 }
+// All that the events pay, to anyone, for this guest's job.
+pub spec fn paid_for(events: [Event], name: Name) -> Int {
+  events.sum(event => match event {
+    :delivered(courier, _, dollars) | :shared(courier, _, dollars) if courier == name => dollars
+    else => 0
+  })
 }
+
+// All that the events pay to this guest, for anyone's job.
+pub spec fn paid_to(events: [Event], name: Name) -> Int {
+  events.sum(event => match event {
+    :delivered(payee, _, dollars) | :shared(_, payee, dollars) if payee == name => dollars
+    else => 0
+  })
+}
+
+spec fn is_payment(event: Event) -> Bool { event is :delivered(_, _, _) | :shared(_, _, _) }

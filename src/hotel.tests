@@ -70,7 +70,7 @@ test "a delivery needs the suitcase too, and happens once" {
   hotel.set_towing("Ann", false)
   expect hotel.go("Ann", [:east, :west]) == Report {}
   hotel.set_towing("Ann", true)
-  expect hotel.go("Ann", [:east, :west, :east]) == Report { events: [:delivered("Ann", job)] }
+  expect hotel.go("Ann", [:east, :west, :east]) == Report { events: [:delivered("Ann", job, 7)] }
   expect hotel.is_in_lobby("Ann")
 }
 
@@ -81,7 +81,7 @@ test "a suitcase on the mat isn't delivered through a wing" {
     |                   o
     """)
   expect hotel.go("Ann", [:west]) == Report {}
-  expect hotel.go("Ann", [:south, :west]).events == [:delivered("Ann", job)]
+  expect hotel.go("Ann", [:south, :west]).events == [:delivered("Ann", job, 7)]
 }
 
 test "a stranger's push can finish a delivery" {
@@ -90,7 +90,7 @@ test "a stranger's push can finish a delivery" {
     | A | a   .   b   .   B
     |   1               1---
     """)
-  expect hotel.go("Ann", [:east]).events.last() == :delivered("Bo", job)
+  expect hotel.go("Ann", [:east]).events.last() == :delivered("Bo", job, 7)
 }
 
 test "one push can finish two deliveries" {
@@ -101,8 +101,8 @@ test "one push can finish two deliveries" {
     """)
   anns_job = Job { ..job, number: 2, room: plan.Room { ..job.room, mat: Square { x: 1, y: 0 } } }
   hotel.errands["Ann"].job = anns_job
-  deliveries = hotel.go("Ann", [:east, :south]).events.filter(event => event is :delivered(_, _))
-  expect deliveries == [:delivered("Ann", anns_job), :delivered("Bo", job)]
+  deliveries = hotel.go("Ann", [:east, :south]).events.filter(event => event is :delivered(_, _, _))
+  expect deliveries == [:delivered("Ann", anns_job, 7), :delivered("Bo", job, 7)]
   expect hotel.floor.places.is_empty()
 }
 
@@ -239,7 +239,7 @@ test "a motor can finish a delivery, even while another is jammed" {
     |   M               M---
     """)
   jammed = hotel.floor.doors[first_door]
-  expect hotel.run_motors() == [:carried(none, ann, job.room.mat), :delivered("Ann", job)]
+  expect hotel.run_motors() == [:carried(none, ann, job.room.mat), :delivered("Ann", job, 7)]
   expect hotel.floor.doors[first_door] == jammed
 }
 
@@ -392,4 +392,43 @@ test "no other door readies a suitcase" {
   )
   _ = if mark == "M" { hotel.run_motors() } else { hotel.go("Ann", [:east]).events }
   expect where_are(hotel.floor, [anns_suitcase]) == "b2" and hotel.errands["Ann"].is_waiting()
+}
+
+// What a delivery pays to its guest, and then to each helper.
+fn divided(tip: Int, helpers: Size) -> List<Int> {
+  names: List<Name> = ["Bo", "Cy", "Di", "Ed"]
+  errand = Errand { job: Job { ..grand_job, tip }, taken_at: dawn, helpers: names[..helpers] }
+  errand.payments("Ann").filter_map(event => {
+    if event is :delivered(_, _, dollars) | :shared(_, _, dollars) { dollars } else { none }
+  })
+}
+
+test divided {
+  28, 0 => [28]
+  28, 1 => [21, 7]
+  28, 2 => [22, 3, 3]
+  24, 3 => [18, 2, 2, 2]
+  12, 4 => [12, 0, 0, 0, 0]
+}
+
+test "one line can ready a suitcase and deliver it, and only pays those who shoved that way" {
+  var hotel = staged_grand(
+    """
+      +--------------------------------
+      | B | .   C | .   .   .   b   c
+      |   H       H       H
+      | .   .   .   .   a | A
+      """,
+    ["Ann"],
+  )
+  for (name, direction) in [("Cy", Direction.east), ("Bo", Direction.east)] {
+    expect hotel.go(name, [direction]).stop is some(:too_heavy(_, _))
+  }
+
+  expect hotel.go("Ann", [:west, :east, :north]).events.last_items(4) == [
+    :readied("Ann"),
+    :helped("Ann", "Bo"),
+    :delivered("Ann", grand_job, 21),
+    :shared("Ann", "Bo", 7),
+  ]
 }

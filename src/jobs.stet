@@ -11,6 +11,9 @@ const contents: List<Text> = [
 
 pub data Job { number: Int, contents: Text, room: Room, tip: Int, is_grand: Bool = false }
 
+// The part of a grand job's tip that its helpers share.
+pub fn Job.offer(self) -> Int { @tip / 4 }
+
 pub Job is Shown {
   fn text(self) -> Text {
     terms = "of {@contents} to room {@room.number} at {@room.mat}, for ${@tip}."

@@ -689,3 +689,78 @@ test "whoever takes a helper's name doesn't hear that the job is off" {
     expect receive("Bo") == "* {no_share}" and receive("Cy") == ""
   })
 }
+
+const way_home = "nnessswswnwnnenwen"
+
+// Ann walks from k4 to her room, and is told of this tip.
+fn ann_goes_home(tip: Int) {
+  reply = send("Ann", way_home)
+  expect reply.lines().has("Delivered! Room 303 sends you back to the lobby with a ${tip} tip.")
+  expect not reply.contains("share")
+}
+
+test "a helper is paid a quarter of the tip, even after giving up their own job" {
+  with_grand_job(() => {
+    bo_shoves_with_ann()
+    _ = send("Bo", "give up")
+    expect send("Ann", "preview {way_home}").contains("with a $21 tip.") and receive("Bo") == ""
+    ann_goes_home(21)
+    expect receive("Bo") == "* Ann has delivered. Your share is $7."
+    expect tips_seen_by("Cy") == "Ann $21, Bo $7, Cy $0"
+  })
+}
+
+test "two helpers' shares are rounded down, and the job's guest gets the rest" {
+  with_grand_job(() => {
+    bo_and_cy_shove()
+    ann_goes_home(22)
+    for name in ["Bo", "Cy"] {
+      expect receive(name).ends_with("* Ann has delivered. Your share is $3.")
+    }
+
+    expect tips_seen_by("Cy") == "Ann $22, Bo $3, Cy $3"
+  })
+}
+
+test "a helper who disconnects leaves their share to the others, and not to their name" {
+  with_grand_job(() => {
+    bo_and_cy_shove()
+    _ = send("Cy", "quit")
+    close("Cy")
+    check_in("Cy")
+    if each(false, true) {
+      _ = send("Bo", "quit")
+      ann_goes_home(28)
+      expect receive("Cy") == "" and tips_seen_by("Cy") == "Ann $28, Cy $0"
+    } else {
+      ann_goes_home(21)
+      expect receive("Cy") == "" and tips_seen_by("Cy") == "Ann $21, Bo $7, Cy $0"
+    }
+  })
+}
+
+test "a later turn adds no helpers" {
+  with_grand_job(() => {
+    bo_shoves_with_ann()
+    _ = send("Bo", "give up")
+    _ = send("Cy", "take")
+    expect send("Ann", "s").contains("too heavy for one")
+    reply = send("Cy", "nwwnnn")
+    expect reply.contains("carries Ann to k5.") and reply.contains("carries Ann's suitcase to k4.")
+    expect not reply.contains("share")
+    _ = send("Cy", "give up")
+    reply_to_ann = send("Ann", "ennnwsenssnwnnw")
+    expect reply_to_ann.contains("with a $21 tip.") and not reply_to_ann.contains(ready)
+    expect tips_seen_by("Cy") == "Ann $21, Bo $7, Cy $0"
+  })
+}
+
+test "the whole tip is paid once, even if a helper disconnects just as it's delivered" {
+  with_grand_job(() => {
+    bo_and_cy_shove()
+    lines = [("Ann", way_home), ("Cy", "quit")]
+    replies = simulate(only: [], () => tasks.map(lines, ((name, line)) => send(name, line)))
+    expect tips_seen_by("Bo")
+      == if replies[0].contains("with a $22 tip.") { "Ann $22, Bo $3" } else { "Ann $21, Bo $7" }
+  })
+}

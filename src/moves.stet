@@ -8,7 +8,8 @@ pub type Event =
   | readied(courier: Name)
   | helped(courier: Name, helper: Name)
   | called_off(courier: Name, helper: Name)
-  | delivered(name: Name, job: Job)
+  | delivered(name: Name, job: Job, kept: Int)  // They keep what's left of the tip.
+  | shared(courier: Name, helper: Name, dollars: Int)
 
 // Why a step wasn't taken.
 pub type Stop =
@@ -65,7 +66,7 @@ fn Hotel.step(edit self, name: Name, direction: Direction) -> List<Event> fails 
   claim if succeeds { (old self).steps_into(name, direction, @floor) }
   claim every other: Name { @job_of(other) == (old self).job_of(other) }
   claim if succeeds {
-    every event in result { event is not :delivered(_, _) }
+    every event in result { not is_payment(event) }
   }
 
   // A guest is left leaning just when their push on a heavy door is stopped.
@@ -101,7 +102,7 @@ fn Hotel.push(edit self, name: Name, side: Side) -> List<Event> fails Stop {
   claim if succeeds { (old self).is_pushed_into(name, side, @floor) }
   claim every other: Name { @job_of(other) == (old self).job_of(other) }
   claim if succeeds {
-    every event in result { event is not :delivered(_, _) }
+    every event in result { not is_payment(event) }
   }
 
   spec is_heavy = (old @floor).doors.get(side.pivot)?.group.drive == :heavy
@@ -213,7 +214,7 @@ fn Hotel.turn(edit self, turn: Turn, pusher: Name?) -> List<Event> fails Jam {
   claim if succeeds { (old @floor).turns_into(turn, @floor) }
   claim every other: Name { @job_of(other) == (old self).job_of(other) }
   claim if succeeds {
-    every event in result { event is not :delivered(_, _) }
+    every event in result { not is_payment(event) }
   }
 
   // A guest stops leaning just when they, or their wing, are taken away.

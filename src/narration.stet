@@ -33,25 +33,28 @@ pub fn of_event(event: Event, reader: Name) -> Text {
     :readied(_) => "Your grand suitcase is ready for its room."
     :helped(courier, _) => "Your shove earns you a share of {courier}'s tip."
     :called_off(courier, _) => "{courier}'s grand job is off, so there's no share."
-    :delivered(name, job) => {
+    :delivered(name, job, kept) => {
       courier = of_guest(name, reader)
-      "Delivered! Room {job.room.number} sends {courier} back to the lobby with a ${job.tip} tip."
+      "Delivered! Room {job.room.number} sends {courier} back to the lobby with a ${kept} tip."
     }
+    :shared(courier, _, dollars) => "{courier} has delivered. Your share is ${dollars}."
   }
 }
 
 // Returns the guest who has to hear of the event, even if it wasn't their doing.
 pub fn concerns(event: Event) -> Name? {
   match event {
-    :carried(_, :guest(name) | :suitcase(name), _) | :kicked(_, name, _) | :delivered(name, _) =>
+    :carried(_, :guest(name) | :suitcase(name), _) | :kicked(_, name, _) | :delivered(name, _, _) =>
       name
-    :readied(name) | :helped(_, name) | :called_off(_, name) => name
+    :readied(name) | :helped(_, name) | :called_off(_, name) | :shared(_, name, _) => name
     :carried(_, :trunk(_), _) | :pushed(_, _, _) => none
   }
 }
 
 // Only the guest whom it concerns reads of such an event, whoever caused it.
-fn is_private(event: Event) -> Bool { event is :readied(_) | :helped(_, _) | :called_off(_, _) }
+fn is_private(event: Event) -> Bool {
+  event is :readied(_) | :helped(_, _) | :called_off(_, _) | :shared(_, _, _)
+}
 
 fn of_stop(stop: Stop, reader: Name) -> Text {
   match stop {

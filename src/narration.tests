@@ -1,4 +1,6 @@
 import ./grid { Pivot, Square }
+import ./jobs
+import ./plan
 import ./sketches { anns_suitcase, bo, sketch }
 
 const b2 = Square { x: 1, y: 1 }
@@ -40,4 +42,15 @@ test "the machinery gives each door's spin, and what jams a motor" {
     "M  a1:b2 clockwise, by motor",
     "   Jammed! Door a1:b2 can't shift the trunk at b1.",
   ]
+}
+
+test "whoever causes a grand delivery reads of it, and of no share but their own" {
+  job = jobs.Job { number: 5, contents: "hats", room: plan.rooms[6], tip: 28, is_grand: true }
+  report = Report {
+    events: [:delivered("Ann", job, 22), :shared("Ann", "Bo", 3), :shared("Ann", "Cy", 3)],
+  }
+
+  delivered = "Delivered! Room 303 sends Ann back to the lobby with a $22 tip."
+  expect of_report(report, "Di") == [delivered]
+  expect of_report(report, "Bo") == [delivered, "Ann has delivered. Your share is $3."]
 }

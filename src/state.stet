@@ -151,25 +151,29 @@ pub fn State.tidy_if_empty(edit self) {
   if @hotel.errands.is_empty() { @hotel = Hotel(plan.drawing) }
 }
 
-// Each guest whose job has ended has been paid its tip, once, and nobody else has been paid.
+// Each job that has ended has paid out its tip, once, and nothing else has been paid.
 spec fn State.pays_for_finished_jobs(self, next: State) -> Bool {
-  every name: Name {
-    next.guests.earnings(name) == @guests.earnings(name) + @hotel.tip_earned(name, next.hotel)
+  any events: List<Event> {
+    @hotel.accounts_for_jobs(events, next.hotel) and every name: Name {
+      next.guests.earnings(name) == @guests.earnings(name) + hotel.paid_to(events, name)
+    }
   }
 }
 
 // Pays the tips, and passes on the news.
 fn State.settle(edit self, edit tx: Tx, events: [Event], actor: Name?) {
   claim every name: Name {
-    @guests.earnings(name) == (old @guests).earnings(name) + hotel.tips_in(events, name)
+    @guests.earnings(name) == (old @guests).earnings(name) + hotel.paid_to(events, name)
   }
 
   for done, event in events {
     invariant every name: Name {
-      @guests.earnings(name) == (old @guests).earnings(name) + hotel.tips_in(events[..done], name)
+      @guests.earnings(name) == (old @guests).earnings(name) + hotel.paid_to(events[..done], name)
     }
 
-    if event is :delivered(courier, job) { @guests.tip(courier, job.tip) }
+    if event is :delivered(payee, _, dollars) | :shared(_, payee, dollars) {
+      @guests.tip(payee, dollars)
+    }
   }
 
   @announce(edit tx, events, actor)

@@ -144,7 +144,7 @@ test "a motor turns its door the way that `doors` says" {
 test "the tip goes to the guest with the job, whoever pushed" {
   var state = opening_day(1, ["Ann", "Bo"]), tx = Tx.for_test()
   job = state.board.jobs[0]
-  state.settle(edit tx, [:delivered("Bo", job)], "Ann")
+  state.settle(edit tx, [:delivered("Bo", job, job.tip)], "Ann")
   expect state.guests.tips("Bo") == job.tip and state.guests.tips("Ann") == 0
   expect state.guests.take_news("Bo").starts_with("* Delivered!")
 }
