@@ -20,6 +20,26 @@ fn Hotel.ready_suitcases(edit self, rides: [Event], team: [Name]) -> List<Event>
   events
 }
 
+// An offer of money to whoever shoves any of these doors, the way that's given for it.
+pub data Call { offer: Int, shoves: List<(Pivot, Spin)> }
+
+// A guest calls if they can't turn a heavy door alone, and their waiting suitcase is beside one.
+fn Hotel.call_for_a_shove(self, name: Name, stop: Stop) -> Call? {
+  errand = try @errands.get(name)
+  if stop is not :too_heavy(_, _) or not errand.is_waiting() { return none }
+
+  suitcase = @floor.places[:suitcase(name)]
+  heavy_doors = @floor.doors.filter((_, door) => door.group.drive is :heavy)
+  if not heavy_doors.any((pivot, _) => pivot.touches(suitcase)) { return none }
+
+  side = try errand.lean
+  spin = @floor.doors[side.pivot].geared(side.spin)
+  Call {
+    offer: errand.job.offer(),
+    shoves: heavy_doors.map((pivot, door) => (pivot, door.geared(spin))),
+  }
+}
+
 // What the guest's helpers have to be told, if the job ends without a delivery.
 pub fn Hotel.lost_shares(self, courier: Name) -> List<Event> {
   errand = @errands.get(courier) else return []

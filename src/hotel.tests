@@ -432,3 +432,20 @@ test "one line can ready a suitcase and deliver it, and only pays those who shov
     :shared("Ann", "Bo", 7),
   ]
 }
+
+test "a guest calls from a reversed door, against an opponent, with their suitcase at another" {
+  var hotel = staged_grand(
+    """
+      +----------------
+      | . | A   . | B
+      |   H       H
+      | b   a
+      """,
+    ["Bo"],
+  )
+  expect hotel.go("Ann", [:west]) == Report { stop: :too_heavy(first_door, none) }
+  expect hotel.go("Bo", [:west]) == Report {
+    stop: :too_heavy(second_door, "Ann"),
+    call: Call { offer: 7, shoves: [(first_door, :clockwise), (second_door, :counterclockwise)] },
+  }
+}

@@ -597,6 +597,7 @@ fn with_grand_job(scenario: fn()) {
 
 const waiting = "It has yet to be swept by a heavy door."
 const ready = "Your grand suitcase is ready for its room."
+const calls = "You call for a shove."
 const earns_a_share = "Your shove earns you a share of Ann's tip."
 
 test "a grand suitcase isn't delivered while it's waiting, and the path goes on" {
@@ -612,7 +613,8 @@ test "a shove readies a grand suitcase, though a preview of it doesn't" {
   with_grand_job(() => {
     _ = send("Ann", "enneweenwnee")
     _ = send("Bo", "take")
-    expect send("Bo", "wwnwnnn").contains("and Ann is shoving against you.")
+    reply = send("Bo", "wwnwnnn")
+    expect reply.contains("and Ann is shoving against you.") and not reply.contains(calls)
     preview = send("Bo", "preview e")
     expect preview.lines().has(earns_a_share) and not preview.contains(ready)
     expect receive("Ann") == "" and send("Ann", "look").ends_with(waiting)
@@ -632,7 +634,8 @@ test "a shove that jams doesn't ready a grand suitcase, and the next one is wait
     _ = send("Ann", "wedge e")
     _ = send("Bo", "take")
     expect send("Bo", "wwnwnne").contains("Jammed! Door j4:k5 is held by Ann's wedge.")
-    expect send("Ann", "look").ends_with(waiting)
+    jammed = send("Ann", "e")
+    expect jammed.contains("Jammed!") and jammed.ends_with(waiting) and not jammed.contains(calls)
     _ = send("Ann", "unwedge")
     expect send("Bo", "e").lines().has(earns_a_share)
     expect send("Ann", "give up").contains(ready)
@@ -647,6 +650,7 @@ fn bo_shoves_with_ann() {
   _ = send("Ann", "enneweenwnee")
   _ = send("Bo", "take")
   expect send("Bo", "wwnwnne").lines().has(earns_a_share)
+  expect receive("Cy").contains("Ann offers $7")
 }
 
 // Ann stands beside door j4:k5, and Bo and Cy ready her suitcase without her.
@@ -744,7 +748,8 @@ test "a later turn adds no helpers" {
     bo_shoves_with_ann()
     _ = send("Bo", "give up")
     _ = send("Cy", "take")
-    expect send("Ann", "s").contains("too heavy for one")
+    leaning = send("Ann", "s")
+    expect leaning.contains("too heavy for one") and not leaning.contains(calls)
     reply = send("Cy", "nwwnnn")
     expect reply.contains("carries Ann to k5.") and reply.contains("carries Ann's suitcase to k4.")
     expect not reply.contains("share")
@@ -762,5 +767,40 @@ test "the whole tip is paid once, even if a helper disconnects just as it's deli
     replies = simulate(only: [], () => tasks.map(lines, ((name, line)) => send(name, line)))
     expect tips_seen_by("Bo")
       == if replies[0].contains("with a $22 tip.") { "Ann $22, Bo $3" } else { "Ann $21, Bo $7" }
+  })
+}
+
+test "a guest who leans with their waiting suitcase at a heavy door calls everyone for a shove" {
+  with_grand_job(() => {
+    expect send("Ann", "preview enneweenwnee").lines().has(calls)
+    expect receive("Bo") == "" and receive("Cy") == ""
+    expect send("Ann", "enneweenwnee").lines().last_items(5) == [
+      "Door j4:k5 is too heavy for one. Get someone to shove an H door too.",
+      calls,
+      "Job 5: a grand suitcase of top hats to room 303 at j1, for $28. It takes two.",
+      "You're at j4, leaning clockwise on door j4:k5. Your suitcase is out of reach at j5.",
+      waiting,
+    ]
+
+    offer = "* Ann offers $7 for a shove:"
+    for name in ["Bo", "Cy"] {
+      expect receive(name) == "{offer} g3:h4 clockwise, d4:e5 counterclockwise or j4:k5 clockwise."
+    }
+
+    expect send("Ann", "s").lines().has(calls)
+    for name in ["Bo", "Cy"] {
+      expect receive(name)
+        == "{offer} g3:h4 counterclockwise, d4:e5 clockwise or j4:k5 counterclockwise."
+    }
+
+    expect receive("Ann") == ""
+  })
+}
+
+test "a guest whose suitcase is far from the heavy doors makes no call" {
+  with_grand_job(() => {
+    reply = send("Ann", "nenenen")
+    expect reply.contains("Door j4:k5 is too heavy for one.") and reply.contains(" at h8.")
+    expect not reply.contains(calls) and receive("Bo") == ""
   })
 }

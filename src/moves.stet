@@ -19,7 +19,7 @@ pub type Stop =
   | motor_driven(Pivot)
   | too_heavy(door: Pivot, opponent: Name?)
 
-pub data Report { events: List<Event> = [], stop: Stop? = none }
+pub data Report { events: List<Event> = [], stop: Stop? = none, call: Call? = none }
 
 // Follows the path until it ends, a step is stopped or the guest's suitcase is delivered.
 pub fn Hotel.go(edit self, name: Name, path: [Direction]) -> Report {
@@ -50,7 +50,10 @@ pub fn Hotel.go(edit self, name: Name, path: [Direction]) -> Report {
     invariant (old self).accounts_for_jobs(events, self)
 
     if @is_in_lobby(name) { break }
-    happened = @step(name, direction) catch stop { return Report { events, stop } }
+    happened = @step(name, direction) catch stop {
+      return Report { events, stop, call: @call_for_a_shove(name, stop) }
+    }
+
     events.append(happened)
     events.append(@deliver())
   }

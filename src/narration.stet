@@ -1,7 +1,7 @@
 // Puts what happened into words, for one reader.
 import ./floor { Floor, Jam, Thing }
 import ./grid { Pivot }
-import ./hotel { Event, Hotel, Report, Stop, WedgeRefusal }
+import ./hotel { Call, Event, Hotel, Report, Stop, WedgeRefusal }
 import ./names { Name }
 
 pub fn of_report(report: Report, reader: Name) -> List<Text> {
@@ -9,7 +9,22 @@ pub fn of_report(report: Report, reader: Name) -> List<Text> {
     .filter(event => not is_private(event) or concerns(event) == reader)
     .map(event => of_event(event, reader))
   if report.stop is some(stop) { lines.push(of_stop(stop, reader)) }
+  if report.call is not none { lines.push("You call for a shove.") }
   lines
+}
+
+// What everyone but the caller hears.
+pub fn of_call(call: Call, caller: Name) -> Text {
+  var shoves = ""
+  for at, (door, spin) in call.shoves {
+    if at > 0 {
+      shoves.add(if at < call.shoves.size - 1 { ", " } else { " or " })
+    }
+
+    shoves.add("{door} {spin}")
+  }
+
+  "{caller} offers ${call.offer} for a shove: {shoves}."
 }
 
 pub fn of_event(event: Event, reader: Name) -> Text {

@@ -95,6 +95,10 @@ fn State.act(edit self, edit tx: Tx, name: Name, action: Action) -> Text {
     :go(path) => {
       report = @hotel.go(name, path)
       @settle(edit tx, report.events, name)
+      if report.call is some(call) {
+        @guests.tell_others(edit tx, name, narration.of_call(call, name))
+      }
+
       recount(@hotel, report, name)
     }
     :preview(path) => @preview(name, path)

@@ -243,3 +243,15 @@ test "a helper is told once when a porter ends a grand job, in their reply if th
   expect state.catch_up("Bo").count(line => line == "* {no_share}")
     == if newcomer == "Bo" { 0 } else { 1 }
 }
+
+test "a call that's repeated can't drown out news of the game" {
+  var state = opening_day(11, ["Ann", "Bo"]), tx = Tx.for_test()
+  _ = state.play("Ann", ["take grand", "enneweenwnee"])
+  for _ in 0..250 {
+    expect state.play("Ann", ["e"]).contains("You call for a shove.")
+  }
+
+  state.replace_oldest_job(edit tx)
+  heard = state.catch_up("Bo").last_items(2).map(line => Text(line.cut(':').0))
+  expect heard == ["* You missed some talk.", "* New on the board! Job 7"]
+}
