@@ -45,9 +45,16 @@ whose going opens one, just as if they'd given up. Of equally few, those go whos
 taken first, and then likewise for the next. If their going can't open a way in, nobody goes. So
 guests who keep taking fresh jobs can still crowd the way in.
 
+One of the five jobs is *grand*, and tips four times as much. Its suitcase is *waiting*, and can't be
+delivered, until a turn of the heavy doors sweeps it. Get it onto one of the four squares around an
+`H` and push a heavy door, and everyone hears you call for a shove, and which way to push. The other
+guests whose shove first sweeps it are its *helpers*. When you deliver, they share a quarter of the
+tip equally, rounded down to a dollar each, and you get the rest. They're paid wherever they are,
+unless they've disconnected. If your job ends in any other way, nobody is paid.
+
 | Command | |
 |-|-|
-| `jobs`, `take`, `take 3` | Read the board, and take the oldest job or the one that you name. |
+| `jobs`, `take`, `take 3`, `take grand` | Read the board, and take the oldest ordinary job or the one that you name. |
 | `n`, `e`, `s`, `w`, `nne` | Step or push, once or several times. `news` by itself isn't a path, so type `go news` for that one. |
 | `preview nne` | See what those steps would do. |
 | `drop`, `grab` | Stop towing your suitcase, or start again. |
@@ -58,6 +65,7 @@ guests who keep taking fresh jobs can still crowd the way in.
 
 Each reply ends with an empty line. News arrives between replies, on lines that begin with `* `. Talk
 and news of the game may each have 16 KB waiting for you, and you're told if you miss some of either.
+A call for a shove counts as talk.
 
 ## What's proved and what's tested
 

@@ -41,6 +41,9 @@ pub const help = """
   who            list the guests and their tips
   say WORDS      speak to everyone
   help, quit
+  A grand suitcase can't be delivered until a heavy door has swept it. Get it
+  beside an H door and push, and you call for a shove. Those whose shove first
+  sweeps it share a quarter of the tip when you deliver, and you get the rest.
   """
 
 pub const farewell = "Do come round again."

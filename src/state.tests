@@ -255,3 +255,9 @@ test "a call that's repeated can't drown out news of the game" {
   heard = state.catch_up("Bo").last_items(2).map(line => Text(line.cut(':').0))
   expect heard == ["* You missed some talk.", "* New on the board! Job 7"]
 }
+
+test "`help` explains grand jobs" {
+  var state = opening_day(1, ["Ann"])
+  help = state.obey("Ann", :help)
+  expect ["take grand", "heavy door", "a quarter of the tip"].all(words => help.contains(words))
+}
