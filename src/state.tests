@@ -1,5 +1,6 @@
 // Whole games on the real plan.
 import random { Rng }
+import ./floor { Turn }
 import ./grid { Square }
 import ./sketches { dawn }
 
@@ -260,4 +261,83 @@ test "`help` explains grand jobs" {
   var state = opening_day(1, ["Ann"])
   help = state.obey("Ann", :help)
   expect ["take grand", "heavy door", "a quarter of the tip"].all(words => help.contains(words))
+}
+
+// Guests come in beside the heavy doors, so random steps often shove them.
+const heavy_row = "\n".repeat(13) + """
+  | .   .   .   .   . | .   . | .   . | .
+  |                   H---    H       H---
+  | .   .   .   .   .   .   . | .   .   .
+  """
+
+// A slow model of tips. It goes by the doors and the squares, and not by the events.
+data Ledger {
+  tips: Map<Name, Int> = Map(),
+  helpers: Map<Name, Set<Name>> = Map(),  // for each grand job whose suitcase has been swept
+}
+
+// Follows one step on a floor whose doors are all heavy.
+fn Ledger.follow(edit self, before: Hotel, walker: Name, direction: Direction, after: Hotel) {
+  if after.floor.doors != before.floor.doors {
+    wing = before.floor.wing(before.square_of(walker), direction) else panic("nobody pushed")
+    door = before.floor.doors[wing.pivot]
+    spin = door.geared(wing.spin)
+    team = before.errands.keys().filter(name => {
+      name == walker
+        or (before.errands[name].lean is some(side)
+          and before.floor.doors[side.pivot].geared(spin) == side.spin)
+    })
+
+    for name, errand in before.errands {
+      suitcase = before.floor.places[:suitcase(name)]
+      is_swept = before.floor.ride(Turn { group: door.group, spin }, suitcase) is not none
+      if errand.job.is_grand and is_swept and not @helpers.has(name) {
+        @helpers[name] = Set.of(team.filter(other => other != name))
+      }
+    }
+  }
+
+  for name, errand in before.errands {
+    if not after.is_in_lobby(name) { continue }
+    expect @helpers.has(name) == errand.job.is_grand
+    helpers = @helpers.swap_remove(name) else Set()
+    @tips[name] += errand.job.tip
+    for helper in helpers {
+      @tips[helper] += errand.job.tip / (4 * helpers.size)
+      @tips[name] -= errand.job.tip / (4 * helpers.size)
+    }
+  }
+}
+
+test "a crowd that shoves, gives up and reconnects at random is tipped as the model says" {
+  crowd: List<Name> = ["Ann", "Bo", "Cy", "Di", "Ed"]
+  var rng = random.new(each(0..4)), tx = Tx.for_test(), shared_tips = 0
+  var state = State { ..opening_day(1, crowd), hotel: Hotel(heavy_row) }
+  var ledger = Ledger { tips: Map.of(crowd, name => (name, 0)) }
+  for number in 0..20_000 {
+    name = crowd[rng.below(crowd.size)]
+    if state.hotel.is_in_lobby(name) {
+      room = plan.Room { number: 1, mat: Square { x: 4 + rng.below(6), y: 6 }, tip: 7 }
+      job = jobs.Job { number, contents: "bees", room, tip: 28, is_grand: rng.below(4) > 0 }
+      state.hotel.enter(name, job, dawn) catch _ {}  // The way in may be crowded.
+    } else if rng.below(100) == 0 {
+      state.check_out(edit tx, name)
+      expect state.guests.check_in(name)
+      ledger.tips[name] = 0
+      ledger.helpers.swap_remove(name)
+      for _, edit helpers in ledger.helpers { helpers.swap_remove(name) }
+    } else if state.hotel.square_of(name).y < 5 or not (3 <= state.hotel.square_of(name).x <= 10) {
+      _ = state.obey(name, :give_up)
+      ledger.helpers.swap_remove(name)
+    } else {
+      (before, direction) = (copy state.hotel, Direction.all[rng.below(4)])
+      _ = state.preview_and_go(name, [direction])
+      ledger.follow(before, name, direction, state.hotel)
+    }
+
+    expect crowd.all(guest => state.guests.tips(guest) == ledger.tips[guest])
+    shared_tips += state.catch_up(name).count(line => line.contains("Your share is"))
+  }
+
+  expect shared_tips > 10
 }
