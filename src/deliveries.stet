@@ -7,6 +7,10 @@ fn Hotel.deliver(edit self) -> List<Event> {
   claim @nobody_is_at_their_room()
   claim (old self).accounts_for_jobs(result, self)
   claim (old @floor).thins_into(@floor)
+  claim every name, errand in @errands { (old @errands).get(name) == errand }
+  claim every event in result {
+    if event is :shared(courier, helper, _) { (old self).is_helper(courier, helper) }
+  }
 
   var events = List<Event>()
   couriers = @arrivals()
@@ -18,6 +22,9 @@ fn Hotel.deliver(edit self) -> List<Event> {
 
     invariant (old @floor).thins_into(@floor)
     invariant (old self).accounts_for_jobs(events, self)
+    invariant every event in events {
+      if event is :shared(courier, helper, _) { (old self).is_helper(courier, helper) }
+    }
 
     prove not couriers[..done].has(name)
     events.append(@errands[name].payments(name))
@@ -29,6 +36,31 @@ fn Hotel.deliver(edit self) -> List<Event> {
 
 // Divides the tip between the guest who has the job and their helpers.
 fn Errand.payments(self, courier: Name) -> List<Event> {
+  claim never panics
+
+  // The whole tip is paid, and no more.
+  claim every name: Name {
+    paid_for(result, name) == if name == courier { @job.tip } else { 0 }
+  }
+
+  // Each helper gets the same, which is their part of a quarter, rounded down.
+  claim result.size == 1 + @helpers.size
+  claim result[0] is :delivered(name, job, _) and name == courier and job == @job
+  claim every at, helper in @helpers {
+    result[at + 1] == :shared(courier, helper, @job.tip / 4 / @helpers.size)
+  }
+
+  // Helping never costs a guest money, and nor does being helped cost over a quarter of the tip.
+  claim if @job.tip >= 0 {
+    every event in result {
+      match event {
+        :delivered(_, _, kept) => 3 * @job.tip <= 4 * kept and kept <= @job.tip
+        :shared(_, _, dollars) => dollars >= 0
+        else => false
+      }
+    }
+  }
+
   share = if @helpers.is_empty() { 0 } else { @job.offer() / @helpers.size }
   shares = @helpers.map(helper => Event.shared(courier, helper, share))
   [Event.delivered(courier, @job, @job.tip - share * @helpers.size)] + shares

@@ -54,6 +54,7 @@ pub fn Guests.names(self) -> List<Name> { @rows.keys().sorted() }
 pub fn Guests.tips(self, name: Name) -> Int { @rows.at(name).tips }
 
 pub fn Guests.tip(edit self, name: Name, dollars: Int) {
+  claim @has_same_names(old self)
   claim every other: Name {
     @earnings(other) == (old self).earnings(other) + if other == name { dollars } else { 0 }
   }
@@ -68,12 +69,16 @@ pub spec fn Guests.has_same_earnings(self, other: Guests) -> Bool {
   every name: Name { @earnings(name) == other.earnings(name) }
 }
 
+pub spec fn Guests.has_same_names(self, other: Guests) -> Bool {
+  every name: Name { @has(name) == other.has(name) }
+}
+
 // This is woken whenever the guest has news.
 pub fn bell(name: Name) -> tasks.Notify { news_added.derive_from_text(name) }
 
 // Passes on news of the game.
 pub fn Guests.tell(edit self, edit tx: Tx, name: Name, line: Str) {
-  claim @has_same_earnings(old self)
+  claim @has_same_names(old self) and @has_same_earnings(old self)
 
   // Only other news of the game can crowd it out.
   claim if (old @rows).get(name) is some(was)
@@ -89,7 +94,7 @@ pub fn Guests.tell(edit self, edit tx: Tx, name: Name, line: Str) {
 
 // Passes on talk.
 pub fn Guests.tell_others(edit self, edit tx: Tx, speaker: Name, line: Str) {
-  claim @has_same_earnings(old self)
+  claim @has_same_names(old self) and @has_same_earnings(old self)
   claim @has_only_heard_talk_since(old self)
 
   for name in @rows.keys() {
@@ -107,14 +112,14 @@ pub spec fn Guests.has_only_heard_talk_since(self, before: Guests) -> Bool {
 }
 
 fn Guests.post(edit self, edit tx: Tx, name: Name, topic: Topic, line: Str) {
-  claim @has_same_earnings(old self)
+  claim @has_same_names(old self) and @has_same_earnings(old self)
 
   if @rows.at(name).backlog(topic).has_overflowed { return }
   edit guest = @rows.at_to_edit(name)
   edit backlog = guest.backlog(topic)
-  backlog.has_overflowed = backlog.size + line.size > max_backlog_size
+  backlog.has_overflowed = backlog.size > max_backlog_size - line.size
   entry = if backlog.has_overflowed { "* {topic.apology}\n" } else { "* {line}\n" }
-  backlog.size += entry.size
+  if not backlog.has_overflowed { backlog.size += entry.size }
   guest.news.add(entry)
   tx.wake_all(bell(name))
 }
@@ -122,7 +127,7 @@ fn Guests.post(edit self, edit tx: Tx, name: Name, topic: Topic, line: Str) {
 pub fn Guests.has_news(self, name: Name) -> Bool { not @rows.at(name).news.is_empty() }
 
 pub fn Guests.take_news(edit self, name: Name) -> Text {
-  claim @has_same_earnings(old self)
+  claim @has_same_names(old self) and @has_same_earnings(old self)
 
   edit guest = @rows.at_to_edit(name)
   guest.game = Backlog {}

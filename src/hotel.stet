@@ -1,6 +1,6 @@
 // The rules of play for guests who are out on a job. Anyone else is in the lobby, which is off the
 // floor and has room for everybody.
-part deliveries, grand, lingering, moves, outcomes, porters, wedging
+part deliveries, grand, lingering, moves, outcomes, porters, shares, wedging
 
 import ./doors { Group }
 import ./floor { Floor, Jam, Thing, Turn }
@@ -30,6 +30,11 @@ pub type Hotel { pub readonly floor: Floor, pub readonly errands: Map<Name, Erra
       @floor.places.get(:guest(name)) is some(square) and @floor.can_push(square, side)
     }
   }
+  // Only a grand job has helpers, once its suitcase has been swept. Its own guest isn't one.
+  claim every name, errand in @errands {
+    errand.helpers.is_empty()
+      or (errand.job.is_grand and errand.is_swept and not errand.helpers.has(name))
+  }
 
 pub fn Hotel.new(drawing: Str) -> Hotel { Hotel { floor: Floor(drawing) } }
 
@@ -58,6 +63,11 @@ pub fn Hotel.enter(edit self, name: Name, job: Job, now: MonotonicTime) fails Re
 
   // No door turns, and whatever was on the floor stays where it was.
   claim @floor.thins_into(old @floor)
+  claim every other: Name {
+    other == name or @errands.get(other) == (old @errands).get(other)
+  }
+
+  claim if (old self).nobody_is_at_their_room() { @nobody_is_at_their_room() }
 
   if not @is_in_lobby(name) { fail Refusal.has_a_job }
   (square, beside) = @entrance() else fail Refusal.entrances_full

@@ -27,6 +27,22 @@ pub spec fn Hotel.only_makes_way(self, newcomer: Name, now: MonotonicTime, next:
   }
 }
 
+// Before the newcomer enters: whoever has gone was lingering, and stood in each way in that's open.
+pub spec fn Hotel.only_clears_way(self, now: MonotonicTime, next: Hotel) -> Bool {
+  every name: Name {
+    next.errands.get(name) == @errands.get(name)
+      or (@is_lingering(name, now)
+        and next.is_in_lobby(name)
+        and not @has_a_way_in()
+        and next.has_a_way_in()
+        and every a: Square {
+          every b: Square {
+            if next.is_way_in(a, b) { @occupies(name, a) or @occupies(name, b) }
+          }
+        })
+  }
+}
+
 // The newcomer or their suitcase has a square that this guest or their suitcase had.
 spec fn Hotel.gives_place(self, name: Name, newcomer: Name, next: Hotel) -> Bool {
   next.floor.places.get(:guest(newcomer)) is some(a)
@@ -104,4 +120,20 @@ proof fn same_guests(part: [Name], whole: [Name]) {
   require is_two_at_most(part) and whole.size <= part.size
   require every name in part { whole.has(name) }
   claim every name in whole { part.has(name) }
+}
+
+proof fn blocks_either_way(before: Hotel, after: Hotel, party: [Name], a: Square, b: Square) {
+  require every x in 0..grid.width - 1 {
+    if after.is_way_in(on_row_8(x), on_row_8(x + 1)) { before.all_block(party, x) }
+  }
+
+  claim if after.is_way_in(a, b) {
+    every name in party { before.occupies(name, a) or before.occupies(name, b) }
+  }
+
+  if after.is_way_in(a, b) {
+    x = min(a.x, b.x)
+    prove after.is_way_in(on_row_8(x), on_row_8(x + 1))
+    prove before.all_block(party, x)
+  }
 }

@@ -28,6 +28,7 @@ pub fn Hotel.go(edit self, name: Name, path: [Direction]) -> Report {
   // No delivery is missed, even partway along the path, and no job ends without its tip.
   claim if (old self).nobody_is_at_their_room() { @nobody_is_at_their_room() }
   claim (old self).accounts_for_jobs(result.events, self)
+  claim (old self).accounts_for_shares(name, result.events, self)
   claim before Hotel.step(so_far, _, _) {
     if (old self).nobody_is_at_their_room() { so_far.nobody_is_at_their_room() }
   }
@@ -48,6 +49,14 @@ pub fn Hotel.go(edit self, name: Name, path: [Direction]) -> Report {
     invariant Hotel.step.calls.size == done and Hotel.step never failed
     invariant if (old self).nobody_is_at_their_room() { @nobody_is_at_their_room() }
     invariant (old self).accounts_for_jobs(events, self)
+    invariant (old self).accounts_for_shares(name, events, self)
+    invariant every other: Name {
+      if @is_waiting(other) { (old self).is_waiting(other) }
+    }
+
+    invariant every other: Name {
+      other == name or @lean_of(other) is none or (old self).lean_of(other) is not none
+    }
 
     if @is_in_lobby(name) { break }
     happened = @step(name, direction) catch stop {
@@ -80,6 +89,17 @@ fn Hotel.step(edit self, name: Name, direction: Direction) -> List<Event> fails 
     every other: Name {
       other == name or @lean_of(other) == (old self).lean_of(other)
     }
+  }
+
+  claim every other: Name {
+    other == name or @lean_of(other) is none or @lean_of(other) == (old self).lean_of(other)
+  }
+
+  // Only a push that turns the heavy doors readies a suitcase, or makes anyone a helper.
+  claim if succeeds and wing is some(side) {
+    (old self).readies_by_push(name, side, self)
+  } else {
+    (old self).readies_nothing(self)
   }
 
   @errands[name].lean = none
@@ -115,6 +135,13 @@ fn Hotel.push(edit self, name: Name, side: Side) -> List<Event> fails Stop {
       @lean_of(other) == if other == name and is_heavy { side } else { (old self).lean_of(other) }
     }
   }
+
+  claim every other: Name {
+    other == name or @lean_of(other) is none or @lean_of(other) == (old self).lean_of(other)
+  }
+
+  claim if succeeds { (old self).readies_by_push(name, side, self) }
+  claim if fails { (old self).readies_nothing(self) }
 
   door = @floor.doors[side.pivot]
   spin = door.geared(side.spin)
@@ -185,6 +212,14 @@ pub fn Hotel.run_motors(edit self) -> List<Event> {
   // No delivery is missed, even between two motors, and no job ends without its tip.
   claim if (old self).nobody_is_at_their_room() { @nobody_is_at_their_room() }
   claim (old self).accounts_for_jobs(result, self)
+  claim (old self).accounts_for_shares(none, result, self)
+
+  // A motor neither readies a grand suitcase nor delivers one that's waiting.
+  claim (old self).readies_nothing(self)
+  claim every name: Name {
+    if (old self).is_waiting(name) { @is_waiting(name) }
+  }
+
   claim before Hotel.turn(so_far, _, _) {
     if (old self).nobody_is_at_their_room() { so_far.nobody_is_at_their_room() }
   }
@@ -218,6 +253,14 @@ fn Hotel.turn(edit self, turn: Turn, pusher: Name?) -> List<Event> fails Jam {
   claim every other: Name { @job_of(other) == (old self).job_of(other) }
   claim if succeeds {
     every event in result { not is_payment(event) }
+  }
+
+  claim (old self).readies_nothing(self)
+  claim if succeeds {
+    every name: Name {
+      carries_suitcase(result, name)
+        == (@floor.places.get(:suitcase(name)) != (old @floor).places.get(:suitcase(name)))
+    }
   }
 
   // A guest stops leaning just when they, or their wing, are taken away.

@@ -25,6 +25,8 @@ pub fn Hotel.make_way(edit self, now: MonotonicTime) -> List<Name> {
     if @is_way_in(on_row_8(x), on_row_8(x + 1)) { (old self).all_block(result, x) }
   }
 
+  claim (old self).only_clears_way(now, self)
+
   proof some_way_has_only_guests(self)
   party = @fewest_lingerers(now) else return []
   for done, name in party {
@@ -44,6 +46,16 @@ pub fn Hotel.make_way(edit self, now: MonotonicTime) -> List<Name> {
     @is_way_in(on_row_8(x), on_row_8(x + 1)) == (old self).opens_without(party, x)
   } by {
     ways_in_after(old self, self, party, x)
+  }
+
+  prove every a: Square {
+    every b: Square {
+      if @is_way_in(a, b) {
+        every name in party { (old self).occupies(name, a) or (old self).occupies(name, b) }
+      }
+    }
+  } by {
+    blocks_either_way(old self, self, party, a, b)
   }
 
   party

@@ -6,7 +6,7 @@ import shared_state { SharedState, Tx, Visitor }
 import ./commands { Action, Command }
 import ./grid { Direction }
 import ./guests { Guests }
-import ./hotel { Event, Hotel, Report }
+import ./hotel { Call, Event, Hotel, Report }
 import ./jobs { Board, Choice }
 import ./names { Name }
 import ./narration
@@ -15,15 +15,27 @@ import ./plan
 
 pub shared port Shared = SharedState<State>
 
-pub type State { pub guests: Guests = Guests(), hotel: Hotel, board: Board }
+pub type State { pub readonly guests: Guests = Guests(), hotel: Hotel, board: Board }
   // Whatever brought a guest and their suitcase to the room, the delivery has been noticed.
   claim @hotel.nobody_is_at_their_room()
+  // Whoever has a job or is due a share is checked in, so a newcomer to a name inherits neither.
+  claim every name: Name { @hotel.is_in_lobby(name) or @guests.has(name) }
+  claim every courier: Name {
+    every helper: Name {
+      if @hotel.is_helper(courier, helper) { @guests.has(helper) }
+    }
+  }
 
 fn State.visit_tables(edit self, edit visitor: Visitor) { @guests.visit_tables(edit visitor) }
 
 pub fn new(seed: Int) -> SharedState<State> {
   shared_state.new(State { hotel: Hotel(plan.drawing), board: Board(seed) }, State.visit_tables)
 }
+
+// Returns false if the name is taken.
+pub fn State.check_in(edit self, name: Name) -> Bool { @guests.check_in(name) }
+
+pub fn State.take_news(edit self, name: Name) -> Text { @guests.take_news(name) }
 
 pub fn State.check_out(edit self, edit tx: Tx, name: Name) {
   claim never panics except [shared_state.Table.remove]
@@ -48,6 +60,7 @@ pub fn State.answer(
 
 // Carries out a guest's command, and returns the reply.
 fn State.run(edit self, edit tx: Tx, name: Name, command: Command, now: MonotonicTime) -> Text {
+  proved require @guests.has(name)
   claim if command is :act(:preview(_)) | :news {
     identical(self, old self) and identical(tx, old tx)
   }
@@ -62,10 +75,14 @@ fn State.run(edit self, edit tx: Tx, name: Name, command: Command, now: Monotoni
   claim if command is :say(_) { @guests.has_only_heard_talk_since(old @guests) }
 
   // A job that's given up, or that a porter ends, pays nothing and costs nothing.
-  claim if command is :give_up | :take_job(_) {
-    @guests.has_same_earnings(old @guests)
+  claim if command is :act(:go(_)) {
+    (old self).pays_for_finished_jobs(name, self)
   } else {
-    (old self).pays_for_finished_jobs(self)
+    @guests.has_same_earnings(old @guests) and (old @hotel).readies_nothing(@hotel)
+  }
+
+  claim if command is not :act(:go(_)) | :give_up | :take_job(_) {
+    every other: Name { @hotel.job_of(other) == (old @hotel).job_of(other) }
   }
 
   match command {
@@ -87,20 +104,20 @@ fn State.run(edit self, edit tx: Tx, name: Name, command: Command, now: Monotoni
 }
 
 fn State.act(edit self, edit tx: Tx, name: Name, action: Action) -> Text {
-  claim (old self).pays_for_finished_jobs(self)
+  claim if action is :go(_) {
+    (old self).pays_for_finished_jobs(name, self)
+  } else {
+    @guests.has_same_earnings(old @guests)
+      and (old @hotel).readies_nothing(@hotel)
+      and every other: Name { @hotel.job_of(other) == (old @hotel).job_of(other) }
+  }
+
   claim if action is :preview(_) { identical(self, old self) and identical(tx, old tx) }
 
+  proof paid_by(self, name, [], self)
   if @hotel.is_in_lobby(name) { return status(@hotel, name) }
   match action {
-    :go(path) => {
-      report = @hotel.go(name, path)
-      @settle(edit tx, report.events, name)
-      if report.call is some(call) {
-        @guests.tell_others(edit tx, name, narration.of_call(call, name))
-      }
-
-      recount(@hotel, report, name)
-    }
+    :go(path) => @go(edit tx, name, path)
     :preview(path) => @preview(name, path)
     :drop => {
       @hotel.set_towing(name, false)
@@ -126,10 +143,29 @@ fn State.act(edit self, edit tx: Tx, name: Name, action: Action) -> Text {
         return narration.of_wedge_refusal(why, name)
       }
 
-      @settle(edit tx, [event], name)
+      @announce(edit tx, [event], name)
       narration.of_event(event, name)
     }
   }
+}
+
+fn State.go(edit self, edit tx: Tx, name: Name, path: [Direction]) -> Text {
+  claim (old self).pays_for_finished_jobs(name, self)
+  claim (old self).preview(name, path)
+    == "If you did that now:\n{result}\nThat was a preview. Nothing has moved."
+
+  report = @hotel.go(name, path)
+  @settle(edit tx, report.events, name)
+  if report.call is some(call) { @pass_on_call(edit tx, name, call) }
+  proof paid_by(old self, name, report.events, self)
+  recount(@hotel, report, name)
+}
+
+// A call counts as talk, so that repeating it can't drown out news of the game.
+fn State.pass_on_call(edit self, edit tx: Tx, caller: Name, call: Call) {
+  claim @guests.has_only_heard_talk_since(old @guests)
+
+  @guests.tell_others(edit tx, caller, narration.of_call(call, caller))
 }
 
 // Makes the real move on a copy of the hotel, so that the two can't disagree.
@@ -140,9 +176,11 @@ fn State.preview(self, name: Name, path: [Direction]) -> Text {
 }
 
 pub fn State.run_motors(edit self, edit tx: Tx) {
-  claim (old self).pays_for_finished_jobs(self)
+  claim (old self).pays_for_finished_jobs(none, self)
 
-  @settle(edit tx, @hotel.run_motors(), none)
+  events = @hotel.run_motors()
+  @settle(edit tx, events, none)
+  proof paid_by(old self, none, events, self)
 }
 
 // Trunks can be left where they jam every door that leads to them, which no guest can undo.
@@ -155,13 +193,23 @@ pub fn State.tidy_if_empty(edit self) {
   if @hotel.errands.is_empty() { @hotel = Hotel(plan.drawing) }
 }
 
-// Each job that has ended has paid out its tip, once, and nothing else has been paid.
-spec fn State.pays_for_finished_jobs(self, next: State) -> Bool {
-  any events: List<Event> {
-    @hotel.accounts_for_jobs(events, next.hotel) and every name: Name {
+// Each job that has ended has paid out its tip, once, to its guest and its helpers. Nothing else
+// has been paid.
+spec fn State.pays_for_finished_jobs(self, walker: Name?, next: State) -> Bool {
+  any events: List<Event> { @pays_as_listed(walker, events, next) }
+}
+
+spec fn State.pays_as_listed(self, walker: Name?, events: [Event], next: State) -> Bool {
+  @hotel.accounts_for_jobs(events, next.hotel)
+    and @hotel.accounts_for_shares(walker, events, next.hotel)
+    and every name: Name {
       next.guests.earnings(name) == @guests.earnings(name) + hotel.paid_to(events, name)
     }
-  }
+}
+
+proof fn paid_by(before: State, walker: Name?, events: List<Event>, after: State) {
+  require before.pays_as_listed(walker, events, after)
+  claim before.pays_for_finished_jobs(walker, after)
 }
 
 // Pays the tips, and passes on the news.
@@ -185,6 +233,8 @@ fn State.settle(edit self, edit tx: Tx, events: [Event], actor: Name?) {
 
 // Tells each guest what has happened to them. The actor reads it in their reply.
 fn State.announce(edit self, edit tx: Tx, events: [Event], actor: Name?) {
+  claim @guests.has_same_names(old @guests) and @guests.has_same_earnings(old @guests)
+
   for event in events {
     if narration.concerns(event) is some(name) and name != actor {
       @guests.tell(edit tx, name, narration.of_event(event, name))
@@ -225,7 +275,8 @@ fn State.list_guests(self) -> Text {
 fn State.list_jobs(self) -> Text { @board.jobs.map(job => "{job}").join("\n") }
 
 fn State.take_job(edit self, edit tx: Tx, name: Name, choice: Choice, now: MonotonicTime) -> Text {
-  claim @guests.has_same_earnings(old @guests)
+  proved require @guests.has(name)
+  claim @guests.has_same_earnings(old @guests) and (old @hotel).readies_nothing(@hotel)
   claim (old @hotel).only_makes_way(name, now, @hotel)
 
   // A guest in the lobby gets the job that they ask for, and those who linger can't prevent it.
@@ -255,6 +306,12 @@ fn State.take_job(edit self, edit tx: Tx, name: Name, choice: Choice, now: Monot
 
 // Returns the shares that are lost with the jobs that it ends. One may be the newcomer's.
 fn State.call_porter(edit self, edit tx: Tx, newcomer: Name, now: MonotonicTime) -> List<Event> {
+  claim @guests.has_same_names(old @guests) and @guests.has_same_earnings(old @guests)
+  claim (old @hotel).only_clears_way(now, @hotel) and (old @hotel).readies_nothing(@hotel)
+  claim if (old @hotel).has_a_way_in() or (old @hotel).all_on_row_8_linger(now) {
+    @hotel.has_a_way_in()
+  }
+
   before = @hotel
   var events = List<Event>()
   for name in @hotel.make_way(now) {
@@ -290,6 +347,13 @@ fn State.give_up(edit self, edit tx: Tx, name: Name) -> Text {
 
 // Ends the guest's job without a delivery, if they have one.
 fn State.call_off(edit self, edit tx: Tx, name: Name) {
-  @announce(edit tx, @hotel.lost_shares(name), name)
+  claim never panics
+
+  events = @hotel.lost_shares(name)
+  prove every event in events {
+    narration.concerns(event) is some(helper) and @guests.has(helper)
+  }
+
+  @announce(edit tx, events, name)
   @hotel.return_to_lobby(name)
 }

@@ -101,9 +101,7 @@ fn check_in(edit connection: Connection, edit allowance: Bucket) -> Stay? {
       continue
     }
 
-    if shared_state.change(Shared, (state, _) => state.guests.check_in(name)) {
-      return Stay { name }
-    }
+    if shared_state.change(Shared, (state, _) => state.check_in(name)) { return Stay { name } }
 
     reply(edit connection, "{name} is already staying here. What other name, please?")
   }
@@ -113,7 +111,7 @@ fn check_in(edit connection: Connection, edit allowance: Bucket) -> Stay? {
 fn next_line(edit connection: Connection, name: Name) -> Text {
   loop {
     if has_news(name) {
-      connection.send(shared_state.change(Shared, (state, _) => state.guests.take_news(name)))
+      connection.send(shared_state.change(Shared, (state, _) => state.take_news(name)))
     }
 
     connection.mark_idle()
