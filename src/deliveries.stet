@@ -8,9 +8,9 @@ fn Hotel.deliver(edit self) -> List<Event> {
   claim (old self).accounts_for_jobs(result, self)
   claim (old @floor).thins_into(@floor)
   claim every name, errand in @errands { (old @errands).get(name) == errand }
-  claim every event in result {
-    if event is :shared(courier, helper, _) { (old self).is_helper(courier, helper) }
-  }
+
+  // Each helper of a job that's delivered gets an equal part of a quarter, and nobody else does.
+  claim (old self).shares_out(result, self)
 
   var events = List<Event>()
   couriers = @arrivals()
@@ -22,9 +22,7 @@ fn Hotel.deliver(edit self) -> List<Event> {
 
     invariant (old @floor).thins_into(@floor)
     invariant (old self).accounts_for_jobs(events, self)
-    invariant every event in events {
-      if event is :shared(courier, helper, _) { (old self).is_helper(courier, helper) }
-    }
+    invariant (old self).shares_out(events, self)
 
     prove not couriers[..done].has(name)
     events.append(@errands[name].payments(name))

@@ -9,6 +9,7 @@ fn Hotel.ready_suitcases(edit self, rides: [Event], team: [Name]) -> List<Event>
     if ride is :carried(_, :suitcase(courier), _) { not @is_in_lobby(courier) }
   }
 
+  proved require has_no_repeats(team)
   claim never panics
   claim identical(@floor, old @floor)
   claim every event in result { not is_payment(event) }

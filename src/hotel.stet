@@ -35,6 +35,7 @@ pub type Hotel { pub readonly floor: Floor, pub readonly errands: Map<Name, Erra
     errand.helpers.is_empty()
       or (errand.job.is_grand and errand.is_swept and not errand.helpers.has(name))
   }
+  claim every _, errand in @errands { has_no_repeats(errand.helpers) }
 
 pub fn Hotel.new(drawing: Str) -> Hotel { Hotel { floor: Floor(drawing) } }
 

@@ -32,6 +32,8 @@ claim never uses floor.Floor.leave except [
 ]
 
 claim never uses hotel.Hotel.make_way except [state.State.take_job]
+claim never uses hotel.Hotel.ready_suitcases except [hotel.Hotel.push]
+claim never uses hotel.Hotel.forget_helper except [state.State.check_out]
 claim never uses guests.Guests.tip except [state.State.run, state.State.run_motors]
 
 // The exit code is 2 for a bad option, and 1 for any other failure.

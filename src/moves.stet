@@ -33,6 +33,9 @@ pub fn Hotel.go(edit self, name: Name, path: [Direction]) -> Report {
     if (old self).nobody_is_at_their_room() { so_far.nobody_is_at_their_room() }
   }
 
+  // A waiting suitcase isn't delivered, and nobody gets a share in it, unless a step readies it.
+  claim (old self).owes_it_to_steps(result.events, self)
+
   // It takes the guest's steps in order, and stops early for no other reason.
   claim before Hotel.step(_, walker, direction) {
     walker == name and path.get(Hotel.step.calls.size) == direction and Hotel.step never failed
@@ -50,6 +53,7 @@ pub fn Hotel.go(edit self, name: Name, path: [Direction]) -> Report {
     invariant if (old self).nobody_is_at_their_room() { @nobody_is_at_their_room() }
     invariant (old self).accounts_for_jobs(events, self)
     invariant (old self).accounts_for_shares(name, events, self)
+    invariant (old self).owes_it_to_steps(events, self)
     invariant every other: Name {
       if @is_waiting(other) { (old self).is_waiting(other) }
     }

@@ -12,6 +12,12 @@ pub spec fn Hotel.is_helper(self, courier: Name, helper: Name) -> Bool {
   @errands.get(courier) is some(errand) and errand.helpers.has(helper)
 }
 
+spec fn has_no_repeats(names: [Name]) -> Bool {
+  every i in 0..names.size {
+    every j in 0..i { names[i] != names[j] }
+  }
+}
+
 // No suitcase is readied, and no job that's still on gains or loses a helper.
 pub spec fn Hotel.readies_nothing(self, next: Hotel) -> Bool {
   every courier, errand in next.errands {
@@ -40,6 +46,41 @@ pub spec fn Hotel.accounts_for_shares(self, walker: Name?, events: [Event], next
         if next.is_helper(courier, helper) { @may_share(courier, helper, walker) }
       }
     }
+}
+
+spec fn Hotel.shares_out(self, events: [Event], next: Hotel) -> Bool {
+  (every event in events {
+    if event is :shared(courier, helper, dollars) {
+      @errands.get(courier) is some(errand)
+        and errand.helpers.has(helper)
+        and dollars == errand.job.tip / 4 / errand.helpers.size
+    }
+  })
+    and every courier, errand in @errands {
+      if next.is_in_lobby(courier) {
+        every helper in errand.helpers { pays_a_share(events, courier, helper) }
+      }
+    }
+}
+
+// Whatever has stopped waiting was swept by a step, and each new helper became one by a step.
+spec fn Hotel.owes_it_to_steps(self, events: [Event], next: Hotel) -> Bool {
+  every courier: Name {
+    (not @is_waiting(courier)
+        or next.is_waiting(courier)
+        or any Hotel.step(stepped, _, _) returned _ { stepped.is_swept(courier) })
+      and every helper: Name {
+        @is_helper(courier, helper)
+          or not (next.is_helper(courier, helper) or pays_a_share(events, courier, helper))
+          or any Hotel.step(stepped, _, _) returned _ { stepped.is_helper(courier, helper) }
+      }
+  }
+}
+
+spec fn pays_a_share(events: [Event], courier: Name, helper: Name) -> Bool {
+  any event in events {
+    event is :shared(payer, payee, _) and payer == courier and payee == helper
+  }
 }
 
 // Just the waiting suitcases that the heavy doors have moved are readied. Their helpers are the
