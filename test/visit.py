@@ -100,15 +100,34 @@ def full_house():
         guest.hang_up()
 
 
-server = subprocess.Popen(
-    [os.environ["PROGRAM"], "--listen", f"127.0.0.1:{PORT}"], stdout=subprocess.PIPE
-)
-try:
-    assert server.stdout.readline().startswith(b"listening")
-    short_stay()
-    flood_of_talk()
-    full_house()
-    server.terminate()
-    assert server.wait(10) == 0
-finally:
-    server.kill()
+def calls_to_a_full_house():
+    """Needs a fresh server, since Ann sets off before the motors first turn."""
+    ann = Guest("Ann")
+    ann.ask("take grand")
+    assert "You call for a shove." in ann.ask("enneweenwnee")
+    guests = crowd(CAPACITY - 1)
+    for _ in range(50):
+        assert "You call for a shove." in ann.ask("e" * 256)
+    for guest in guests:
+        guest.socket.sendall(b"quit\n")
+        assert guest.lines.read().count("* Ann offers $") == 50
+    for guest in [ann] + guests:
+        guest.hang_up()
+
+
+def on_a_fresh_server(*visits):
+    server = subprocess.Popen(
+        [os.environ["PROGRAM"], "--listen", f"127.0.0.1:{PORT}"], stdout=subprocess.PIPE
+    )
+    try:
+        assert server.stdout.readline().startswith(b"listening")
+        for visit in visits:
+            visit()
+        server.terminate()
+        assert server.wait(10) == 0
+    finally:
+        server.kill()
+
+
+on_a_fresh_server(short_stay, flood_of_talk, full_house)
+on_a_fresh_server(calls_to_a_full_house)
