@@ -75,12 +75,13 @@ Proved, for any layout of doors and any crowd:
 - **Pushes.** A push with nothing in its way turns that door the way that you pushed it, and takes you along. A heavy door needs a second guest shoving the same way, and a door with a motor can't be pushed. You only lean on a wing that's beside you. You stop when it turns, or when you try another step, are swept away or leave.
 - **Turns.** A turn moves every door of its group and no other, or else it jams and no door, guest or luggage moves. It jams exactly when a wedge, a trunk or a collision is in its way, and the cause that it gives is really there. Each time the motors run, each is tried once, always the same way round.
 - **Wedges.** You have one wedge at most. Moving it, taking it back, having it kicked out or leaving disturbs nobody else's.
-- **Jobs.** The board is always full. From the lobby you get the job that you ask for, unless every way in is crowded, and it then comes off the board. You and your suitcase are on the floor exactly when you have a job.
+- **Jobs.** The board always has one grand job and four ordinary ones. From the lobby you get the job that you ask for, unless every way in is crowded, and it then comes off the board. You and your suitcase are on the floor exactly when you have a job.
 - **Porters.** A `take` only ends your job if you're lingering, the newcomer had no way in, and they come in on a square that you or your suitcase had. Nobody's tips change. If everyone with anything on row 8 is lingering, you can take any job on the board from the lobby.
-- **Deliveries.** After each step and each motor's turn, whoever caused it, just those guests who have reached their room with their suitcase deliver. Each is tipped once, by their job's amount, and no command or motor changes tips in any other way.
-- **Giving up** always puts a checked-in guest in the lobby, and takes their suitcase and their wedge off the floor. Nothing in the command can panic, which would undo it. It costs nothing, and ends nobody else's job.
+- **Sweeps.** A grand suitcase starts out waiting. A step readies it exactly when it turns the heavy doors and they move the suitcase, and no motor or other command does. Its helpers are then just the other guests whose shove made that turn, and later steps add none. Every helper is checked in, so a newcomer to a name inherits no share.
+- **Deliveries.** After each step and each motor's turn, whoever caused it, just those guests who have reached their room with a suitcase that isn't waiting deliver. Each delivery pays out exactly its job's tip, once, and only to its guest and its helpers. An ordinary job has no helpers. Each helper's share is worked out as an equal part of a quarter, rounded down. No command or motor changes tips in any other way.
+- **Giving up** always puts a checked-in guest in the lobby, and takes their suitcase and their wedge off the floor. Nothing in the command can panic, which would undo it. It changes nobody's tips, and ends nobody else's job.
 - **Tidying** never happens while anyone is out on a job, and changes no tips or jobs.
-- **Talk** never displaces news that's waiting for you, or uses any of the 16 KB for news of the game. Until news of the game itself overruns that, each line of it for you is queued. Sending it is only tested. If you aren't reading, talk can still fill your connection, and then those 16 KB are all the room there is.
+- **Talk** never displaces news that's waiting for you, or uses any of the 16 KB for news of the game, and nor does passing on a call for a shove. Until news of the game itself overruns that, each line of it for you is queued. Sending it is only tested. If you aren't reading, talk can still fill your connection, and then those 16 KB are all the room there is.
 - **A preview** changes nothing, sends nobody news, and reads just as the move does if you make it before anything else changes.
 - **`news`** changes nothing.
 
@@ -91,11 +92,13 @@ disconnect its guest, or skip that round of the motors or of tidying.
 Only tested:
 - Reading names and commands, refusing reserved names, handing each command to the right function, and reading the doors and gears from the plan.
 - The map, the wording of replies, which moves a push reports, and who hears what news.
+- That a grand job tips four times as much, and that job 5 is the first.
+- When a guest calls for a shove, and the sum and the directions that the call gives.
 - That `drop` and `grab` stop and start towing.
 - That a wedge is named first among several causes of a jam.
 - That a porter sends back the fewest guests, and the earliest of equally few, and still acts when only some of those on row 8 are lingering.
 - The timing of the motors and of new jobs, and reading the clock for a porter.
-- That an empty floor is put back as it began, and that a lone guest can then deliver to every room. Until then, trunks can wall a room off.
+- That an empty floor is put back as it began, and that a lone guest can then deliver an ordinary suitcase to every room. Until then, trunks can wall a room off.
 - That a guest is checked in for just as long as they're connected, races between guests, the limits on lines, pace and news, and 500 guests at once.
 
 Checked at run time: that the plan doesn't link two doors that share a square, or have over five trunks, at startup.
@@ -103,7 +106,7 @@ Checked at run time: that the plan doesn't link two doors that share a square, o
 ## The code
 
 In src/, `grid`, `doors`, `floor` and `turns` are the mechanics, and `plan` is a drawing of the hotel.
-`hotel`, `moves`, `deliveries`, `wedging`, `porters` and `jobs` are the rules of play. `state` carries
-out each command, `picture` and `narration` show the result, and `talk` handles a connection.
-`outcomes`, `lingering` and `promises` are only for proofs: they say what a move and a porter have to
-do, and what holds of a whole command.
+`hotel`, `moves`, `deliveries`, `grand`, `wedging`, `porters` and `jobs` are the rules of play. `state`
+carries out each command, `picture` and `narration` show the result, and `talk` handles a connection.
+`outcomes`, `lingering`, `shares` and `promises` are only for proofs: they say what a move and a porter
+have to do, who may be paid, and what holds of a whole command.
