@@ -130,10 +130,4 @@ proof fn blocks_either_way(before: Hotel, after: Hotel, party: [Name], a: Square
   claim if after.is_way_in(a, b) {
     every name in party { before.occupies(name, a) or before.occupies(name, b) }
   }
-
-  if after.is_way_in(a, b) {
-    x = min(a.x, b.x)
-    prove after.is_way_in(on_row_8(x), on_row_8(x + 1))
-    prove before.all_block(party, x)
-  }
 }

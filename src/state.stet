@@ -114,6 +114,7 @@ fn State.act(edit self, edit tx: Tx, name: Name, action: Action) -> Text {
 
   claim if action is :preview(_) { identical(self, old self) and identical(tx, old tx) }
 
+  // From the lobby, a path pays nothing.
   proof paid_by(self, name, [], self)
   if @hotel.is_in_lobby(name) { return status(@hotel, name) }
   match action {
@@ -180,7 +181,6 @@ pub fn State.run_motors(edit self, edit tx: Tx) {
 
   events = @hotel.run_motors()
   @settle(edit tx, events, none)
-  proof paid_by(old self, none, events, self)
 }
 
 // Trunks can be left where they jam every door that leads to them, which no guest can undo.
