@@ -1,7 +1,7 @@
 # Notes
 
 ## Open questions
-- Should a guest call for a shove that wouldn't sweep their suitcase? For now they do, whenever it's beside any heavy door, and the directions are those that go with their lean. If no wing then meets the suitcase, whoever answers the call earns nothing.
+- Should a swap go through a wing? The request for `swap` doesn't mention wings, and rule 3 forbids it. For now a swap with a guest or a suitcase behind a wing is refused, as in "You can't swap through a wing of door g7:h8."
 
 ## Rules that must always hold
 1. A push turns the whole linked group of doors, or none of them.
@@ -18,6 +18,8 @@
 12. A grand suitcase is only delivered after a heavy door has swept it during that job.
 13. A delivery pays out exactly its job's tip, once, and only to its guest and to those who really shoved for it.
 14. The board always has one grand job and four ordinary ones.
+15. A swap moves just me and the one guest or suitcase that I swap with, and turns no door.
+16. A swap that's refused changes nothing, and the reply says why.
 
 ## Other rules
 - The lobby is off the floor, and has room for everyone. A delivery takes the guest back there.
@@ -32,8 +34,11 @@
 - The steps on one line happen with nothing in between. They end at the first that's stopped, or at a delivery, and the earlier ones stand.
 - A preview doesn't foresee the motors or other guests.
 - A guest changes places with their own suitcase by stepping into it. Other guests and their suitcases are in the way. A suitcase stays behind when its guest changes places with a trunk.
+- A swap can finish a delivery for either guest, or both. The other guest hears of the swap, and then of their delivery.
+- A swap toward a trunk, or toward a wing with no other guest or suitcase of theirs behind it, gets "There's nobody there to swap with."
+- A swap makes no call for a shove, even if it brings a waiting suitcase to a heavy door.
 - If a jam has several causes, one is named, and a wedge comes first. A heavy door's jam is only found once two guests shove.
-- A shove is two guests pushing the heavy doors the same way. A guest leans on a heavy door until they try another step, are swept away or leave, or the doors turn. Someone who shoves the other way doesn't help, but doesn't stop two others.
+- A shove is two guests pushing the heavy doors the same way. A guest leans on a heavy door until they try another step, are swept away, are moved by a swap or leave, or the doors turn. They go on leaning if their swap is refused, or if someone swaps with their suitcase. Someone who shoves the other way doesn't help, but doesn't stop two others.
 - A jammed motor tries again at each beat.
 - The outside wall stays put.
 - Porters don't move trunks during play, so a walled-off room stays shut until the floor is empty.
