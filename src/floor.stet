@@ -75,7 +75,7 @@ pub fn Floor.thing_at(self, square: Square) -> Thing? {
 
 pub fn Floor.is_free(self, square: Square) -> Bool { @places.all((_, place) => place != square) }
 
-// Brings something in from the lobby. After that, it only moves by a step or with a door.
+// Brings something in from the lobby. After that, it only moves by a step, a swap or a door.
 pub fn Floor.put(edit self, thing: Thing, square: Square) {
   require @is_free(square) and not @places.has(thing)
 
@@ -249,4 +249,23 @@ pub spec fn Floor.walks_into(
       next.places.get(thing)
         == if thing == :guest(name) { end } else if follows { start } else { from }
     }
+}
+
+pub type SwapRefusal = nobody_there | behind_a_wing(door: Pivot)
+
+// The guest changes places with the other guest, or their suitcase, on the next square. Returns
+// which that was.
+pub fn Floor.swap(edit self, name: Name, direction: Direction) -> Thing fails SwapRefusal {
+  require @places.has(:guest(name))
+
+  from = @places[:guest(name)]
+  to = from.next(direction) else fail SwapRefusal.nobody_there
+  thing = @thing_at(to) else fail SwapRefusal.nobody_there
+  is_a_strangers = thing is :guest(owner) | :suitcase(owner) and owner != name
+  if not is_a_strangers { fail SwapRefusal.nobody_there }
+  if @wing(from, direction) is some(side) { fail SwapRefusal.behind_a_wing(side.pivot) }
+
+  @places[thing] = from
+  @places[:guest(name)] = to
+  thing
 }

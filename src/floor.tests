@@ -44,6 +44,41 @@ test "a guest changes places with their own suitcase, or with a trunk" {
   expect where_are(floor, [bo, :trunk(0), bos_suitcase]) == "c2 c1 b1"
 }
 
+test "a swap moves just the guest and the other guest or suitcase" {
+  var floor = sketch("""
+    +----------------
+    | a   A   B   b
+    """)
+  expect floor.swap("Ann", :east) == bo
+  expect where_are(floor, [anns_suitcase, bo, ann, bos_suitcase]) == "a1 b1 c1 d1"
+  expect floor.swap("Ann", :east) == bos_suitcase
+  expect where_are(floor, [anns_suitcase, bo, bos_suitcase, ann]) == "a1 b1 c1 d1"
+}
+
+test "a guest can't swap with the wall, an empty square, a trunk or their own suitcase" {
+  wing = each(" ", "|")
+  before = sketch("""
+    +----------------
+    | a {wing} A  ###
+    |   o
+    """)
+  var floor = copy before
+  expect floor.swap("Ann", each(Direction.all)) fails :nobody_there
+  expect floor == before
+}
+
+test "a swap doesn't go through a wing, or push it" {
+  before = sketch("""
+    +--------
+    | A | B
+    |---o
+    | b   a
+    """)
+  var floor = copy before
+  expect floor.swap("Ann", each(:east, :south)) fails :behind_a_wing(Pivot { x: 1, y: 1 })
+  expect floor == before
+}
+
 // Turns the group of the door at a1:b2.
 fn Floor.turn_corner(edit self, spin: Spin, pushers: [Thing] = []) {
   group = @doors[Pivot { x: 1, y: 1 }].group
