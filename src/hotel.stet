@@ -1,9 +1,9 @@
 // The rules of play for guests who are out on a job. Anyone else is in the lobby, which is off the
 // floor and has room for everybody.
-part deliveries, grand, lingering, moves, outcomes, porters, shares, wedging
+part deliveries, grand, lingering, moves, outcomes, porters, shares, swaps, wedging
 
 import ./doors { Group }
-import ./floor { Floor, Jam, Thing, Turn }
+import ./floor { Floor, Jam, SwapRefusal, Thing, Turn }
 import ./grid { Direction, Pivot, Side, Spin, Square }
 import ./jobs { Job }
 import ./names { Name }

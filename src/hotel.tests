@@ -449,3 +449,79 @@ test "a guest calls from a reversed door, against an opponent, with their suitca
     call: Call { offer: 7, shoves: [(first_door, :clockwise), (second_door, :counterclockwise)] },
   }
 }
+
+// Ann leans on the first door and Bo on the second, and her wedge keeps them from turning.
+fn both_leaning() -> Hotel {
+  var hotel = staged("""
+    +----------------
+    | . | A   B | C
+    |   H       H---
+    | a   b   .   c
+    """)
+  expect hotel.go("Ann", [:west]).stop == :too_heavy(first_door, none)
+  _ = hotel.wedge("Ann", :west)
+  expect hotel.go("Bo", [:east]).stop is not none
+  expect hotel.leaners() == ["Ann", "Bo"]
+  hotel
+}
+
+fn Hotel.leaners(self) -> List<Name> {
+  @errands.filter((_, errand) => errand.lean is not none).keys()
+}
+
+test "a swap ends the lean of each guest that it moves, and not of a suitcase's owner" {
+  var with_guest = both_leaning(), with_suitcase = both_leaning()
+  _ = with_guest.swap("Ann", :east)
+  _ = with_suitcase.swap("Ann", :south)
+  expect with_guest.leaners().is_empty() and with_suitcase.leaners() == ["Bo"]
+}
+
+test "a swap that's refused doesn't even end a lean" {
+  var hotel = both_leaning()
+  expect hotel.swap("Bo", each(:north, :south)) fails :nobody_there
+  expect hotel.swap("Bo", :east) fails :behind_a_wing(second_door)
+  expect hotel == both_leaning()
+}
+
+// Who delivers when Ann swaps to the east, on a first row with no doors. Both are going to e1.
+fn delivered_by_swap(row: Str) -> Text {
+  var hotel = staged("\n{row}")
+  events = hotel.swap("Ann", :east)
+  couriers = events.filter_map(event => if event is :delivered(name, _, 7) { name } else { none })
+  expect couriers.all(name => hotel.is_in_lobby(name))
+  couriers.join(" ")
+}
+
+test delivered_by_swap {
+  "| b   .   .   A   B   a" => "Ann"
+  "| .   .   a   A   B   b" => ""
+  "| a   .   .   b   A   B" => "Bo"
+  "| a   .   .   B   A   b" => "Bo"
+  "| a   .   B   .   A   b" => ""
+}
+
+test "one swap can finish two deliveries" {
+  var hotel = staged("""
+    +------------------------
+    | .   .   b   A   B   a
+    """)
+  d1 = Square { x: 3, y: 0 }
+  bos_job = Job { ..job, number: 2, room: plan.Room { ..job.room, mat: d1 } }
+  hotel.errands["Bo"].job = bos_job
+  expect hotel.swap("Ann", :east)
+    == [:swapped("Ann", bo, d1), :delivered("Ann", job, 7), :delivered("Bo", bos_job, 7)]
+  expect hotel.floor.places.is_empty()
+}
+
+test "a swap beside a heavy door neither readies a waiting suitcase nor delivers it" {
+  var hotel = staged_grand(
+    """
+      +------------------------
+      | a   .   .   B   A   b
+      |                   H---
+      """,
+    ["Bo"],
+  )
+  expect hotel.swap("Ann", :east) == [:swapped("Ann", bos_suitcase, job.room.mat)]
+  expect hotel.errands["Bo"].is_waiting()
+}

@@ -4,6 +4,7 @@ part of hotel
 pub type Event =
   | pushed(door: Pivot, spin: Spin, linked: List<Pivot>)
   | carried(pusher: Name?, thing: Thing, to: Square)  // With no pusher, a motor did it.
+  | swapped(swapper: Name, thing: Thing, to: Square)
   | kicked(kicker: Name, owner: Name, door: Pivot)
   | readied(courier: Name)
   | helped(courier: Name, helper: Name)

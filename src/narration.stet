@@ -41,6 +41,12 @@ pub fn of_event(event: Event, reader: Name) -> Text {
 
       "{cause} carries {of_thing(thing, reader)} to {to}."
     }
+    :swapped(swapper, thing, _) if swapper == reader =>
+      "You change places with {of_thing(thing, reader)}."
+    :swapped(swapper, thing, to) => {
+      subject = if thing is :guest(_) { "You're" } else { "It's" }
+      "{swapper} changes places with {of_thing(thing, reader)}. {subject} at {to}."
+    }
     :kicked(kicker, owner, door) => {
       subject = if kicker == reader { "You kick" } else { "{kicker} kicks" }
       "{subject} {whose(owner, reader)} wedge out of door {door}."
@@ -61,8 +67,9 @@ pub fn concerns(event: Event) -> Name? {
   match event {
     :carried(_, :guest(name) | :suitcase(name), _) | :kicked(_, name, _) | :delivered(name, _, _) =>
       name
+    :swapped(_, :guest(name) | :suitcase(name), _) => name
     :readied(name) | :helped(_, name) | :called_off(_, name) | :shared(_, name, _) => name
-    :carried(_, :trunk(_), _) | :pushed(_, _, _) => none
+    :carried(_, :trunk(_), _) | :swapped(_, :trunk(_), _) | :pushed(_, _, _) => none
   }
 }
 
