@@ -19,6 +19,7 @@ pub type Command =
 pub type Action =
   | go(List<Direction>)
   | preview(List<Direction>)
+  | swap(Direction)
   | drop
   | grab
   | wedge(Direction)
@@ -71,6 +72,7 @@ pub fn parse(line: Str) -> Command? {
     ["news"] => :news  // It would otherwise be a path.
     ["help" | "?"] => :help
     ["quit"] => :quit
+    ["swap", side] => :act(:swap(try parse_side(side)))
     ["drop"] => :act(:drop)
     ["grab"] => :act(:grab)
     ["wedge", side] => :act(:wedge(try parse_side(side)))

@@ -14,6 +14,8 @@ expect parse(each("preview sw", "p south west")) == :act(:preview([:south, :west
 expect parse(each("nnx", "go", "preview", "p up")) is none
 expect parse(each("wedge n", "wedge north")) == :act(:wedge(:north))
 expect parse(each("wedge", "wedge ne", "kick bo")) is none
+expect parse(each("swap w", "SWAP West")) == :act(:swap(:west))
+expect parse(each("n swap w", "go swap w", "swap w n")) is none
 
 // Every run of up to five of the letters n, e, s and w, with the path that it spells.
 fn short_runs() -> List<(Text, List<Direction>)> {

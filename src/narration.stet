@@ -1,5 +1,5 @@
 // Puts what happened into words, for one reader.
-import ./floor { Floor, Jam, Thing }
+import ./floor { Floor, Jam, SwapRefusal, Thing }
 import ./grid { Pivot }
 import ./hotel { Call, Event, Hotel, Report, Stop, WedgeRefusal }
 import ./names { Name }
@@ -140,6 +140,13 @@ pub fn of_wedge_refusal(refusal: WedgeRefusal, reader: Name) -> Text {
     :no_door => "No door reaches that side of your square."
     :already_wedged(door, owner) => "There's no need. {of_wedge(door, owner, reader)}"
     :not_wedged(door) => "Door {door} isn't wedged."
+  }
+}
+
+pub fn of_swap_refusal(refusal: SwapRefusal) -> Text {
+  match refusal {
+    :nobody_there => "There's nobody there to swap with."
+    :behind_a_wing(door) => "You can't swap through a wing of door {door}."
   }
 }
 

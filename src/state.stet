@@ -120,6 +120,7 @@ fn State.act(edit self, edit tx: Tx, name: Name, action: Action) -> Text {
   match action {
     :go(path) => @go(edit tx, name, path)
     :preview(path) => @preview(name, path)
+    :swap(direction) => @swap(edit tx, name, direction)
     :drop => {
       @hotel.set_towing(name, false)
       "You let go of your suitcase. Type 'grab' to tow it again."
@@ -174,6 +175,14 @@ fn State.preview(self, name: Name, path: [Direction]) -> Text {
   var imagined = copy @hotel
   report = imagined.go(name, path)
   "If you did that now:\n{recount(imagined, report, name)}\nThat was a preview. Nothing has moved."
+}
+
+fn State.swap(edit self, edit tx: Tx, name: Name, direction: Direction) -> Text {
+  proved require not @hotel.is_in_lobby(name)
+
+  events = @hotel.swap(name, direction) catch why { return narration.of_swap_refusal(why) }
+  @settle(edit tx, events, name)
+  recount(@hotel, Report { events }, name)
 }
 
 pub fn State.run_motors(edit self, edit tx: Tx) {
