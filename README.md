@@ -37,6 +37,10 @@ hands, so go back for it or have a wing sweep it along. Get either of you onto y
 | `X` | A wedged door, which holds its whole group. |
 | `###` | A lost trunk, which jams any wing that meets it. Step into it to change places with it. |
 
+A step bumps into another guest or their suitcase, but you can `swap` places with either, and they
+needn't agree. Your own suitcase stays where it is, and wedges and towing are left as they were. A swap
+can't go through a wing or be part of a path, and it has no preview.
+
 Every two minutes, if nobody is out on a job, the doors and trunks are put back as they began.
 
 You're *lingering* if you took your present job 60 seconds ago or more, and you or your suitcase is
@@ -57,6 +61,7 @@ unless they've disconnected. If your job ends in any other way, nobody is paid.
 | `jobs`, `take`, `take 3`, `take grand` | Read the board, and take the oldest ordinary job or the one that you name. |
 | `n`, `e`, `s`, `w`, `nne` | Step or push, once or several times. `news` by itself isn't a path, so type `go news` for that one. |
 | `preview nne` | See what those steps would do. |
+| `swap n` | Change places with the other guest, or their suitcase, on that side of you. |
 | `drop`, `grab` | Stop towing your suitcase, or start again. |
 | `wedge n`, `unwedge`, `kick n` | Wedge the door on that side of you, take your wedge back, or kick out anyone's. |
 | `give up` | Drop the job and return to the lobby, from anywhere. |

@@ -32,6 +32,8 @@ pub const help = """
   take grand     take the grand job, which takes two and pays them both
   n, e, s, w     take a step, or several, as in 'nne'. Step into a wing to push
   preview STEPS  see what those steps would do, as in 'preview nne' or 'p nne'
+  swap SIDE      change places with another guest or their suitcase on that
+                 side, as in 'swap w', unless there's a wing between you
   drop, grab     stop towing your suitcase, or start again
   wedge SIDE     put your wedge under the door on that side, as in 'wedge n'
   unwedge        take your wedge back, from anywhere

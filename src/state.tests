@@ -263,6 +263,11 @@ test "`help` explains grand jobs" {
   expect ["take grand", "heavy door", "a quarter of the tip"].all(words => help.contains(words))
 }
 
+test "`help` explains `swap`" {
+  var state = opening_day(1, ["Ann"])
+  expect state.obey("Ann", :help).contains("swap SIDE      change places with another guest")
+}
+
 // Guests come in beside the heavy doors, so random steps often shove them.
 const heavy_row = "\n".repeat(13) + """
   | .   .   .   .   . | .   . | .   . | .
