@@ -268,6 +268,22 @@ test "`help` explains `swap`" {
   expect state.obey("Ann", :help).contains("swap SIDE      change places with another guest")
 }
 
+test "a guest hears of a swap and then of the delivery that it finishes, and gets the tip" {
+  var state = State { ..opening_day(1, ["Ann", "Bo"]), hotel: Hotel("") }
+  room = plan.Room { number: 1, mat: Square { x: 6, y: 6 }, tip: 7 }
+  _ = state.play("Ann", ["take"])
+  state.hotel.enter("Bo", jobs.Job { number: 9, contents: "bees", room, tip: 7 }, dawn)
+  _ = state.play("Bo", ["new"])
+  expect state.play("Ann", ["n", "swap w", "swap w"]).lines().last_items(4)[..2]
+    == ["You change places with Bo.", "Delivered! Room 1 sends Bo back to the lobby with a $7 tip."]
+  expect state.catch_up("Bo").last_items(2) == [
+    "* Ann changes places with you. You're at f7.",
+    "* Delivered! Room 1 sends you back to the lobby with a $7 tip.",
+  ]
+
+  expect state.guests.tips("Bo") == 7 and state.guests.tips("Ann") == 0
+}
+
 // Guests come in beside the heavy doors, so random steps often shove them.
 const heavy_row = "\n".repeat(13) + """
   | .   .   .   .   . | .   . | .   . | .
@@ -281,7 +297,7 @@ data Ledger {
   helpers: Map<Name, Set<Name>> = Map(),  // for each grand job whose suitcase has been swept
 }
 
-// Follows one step on a floor whose doors are all heavy.
+// Follows one step or swap on a floor whose doors are all heavy.
 fn Ledger.follow(edit self, before: Hotel, walker: Name, direction: Direction, after: Hotel) {
   if after.floor.doors != before.floor.doors {
     wing = before.floor.wing(before.square_of(walker), direction) else panic("nobody pushed")
@@ -315,11 +331,16 @@ fn Ledger.follow(edit self, before: Hotel, walker: Name, direction: Direction, a
 }
 
 test "a crowd that shoves, gives up and reconnects at random is tipped as the model says" {
+  set_time_limit(120s)
   crowd: List<Name> = ["Ann", "Bo", "Cy", "Di", "Ed"]
-  var rng = random.new(each(0..4)), tx = Tx.for_test(), shared_tips = 0
+  may_swap = each(false, true)
+  var rng = random.new(each(0..4)), tx = Tx.for_test(), shared_tips = 0, delivered_by_swaps = 0
   var state = State { ..opening_day(1, crowd), hotel: Hotel(heavy_row) }
   var ledger = Ledger { tips: Map.of(crowd, name => (name, 0)) }
-  for number in 0..20_000 {
+
+  // Random swaps end leans and strand suitcases, so about half as many grand jobs get done.
+  rounds = if may_swap { 40_000 } else { 20_000 }
+  for number in 0..rounds {
     name = crowd[rng.below(crowd.size)]
     if state.hotel.is_in_lobby(name) {
       room = plan.Room { number: 1, mat: Square { x: 4 + rng.below(6), y: 6 }, tip: 7 }
@@ -340,9 +361,16 @@ test "a crowd that shoves, gives up and reconnects at random is tipped as the mo
       ledger.follow(before, name, direction, state.hotel)
     }
 
+    if may_swap and not state.hotel.is_in_lobby(name) {
+      (before, direction) = (copy state.hotel, Direction.all[rng.below(4)])
+      delivered_by_swaps += state.obey(name, :act(:swap(direction))).count("Delivered!")
+      ledger.follow(before, name, direction, state.hotel)
+    }
+
     expect crowd.all(guest => state.guests.tips(guest) == ledger.tips[guest])
     shared_tips += state.catch_up(name).count(line => line.contains("Your share is"))
   }
 
   expect shared_tips > 10
+  if may_swap { expect delivered_by_swaps > 0 }
 }
