@@ -257,6 +257,15 @@ pub type SwapRefusal = nobody_there | behind_a_wing(door: Pivot)
 // which that was.
 pub fn Floor.swap(edit self, name: Name, direction: Direction) -> Thing fails SwapRefusal {
   require @places.has(:guest(name))
+  claim if succeeds { (old self).swaps_into(name, direction, result, self) }
+  claim if fails { identical(self, old self) }
+  claim if fails SwapRefusal(why) { (old self).refuses_swap(name, direction, why) }
+
+  // Nothing appears, vanishes or passes through a wing.
+  claim every thing: Thing { @places.has(thing) == (old @places).has(thing) }
+  claim every thing, from in old @places {
+    @places[thing] == from or (old self).is_open(from, @places[thing])
+  }
 
   from = @places[:guest(name)]
   to = from.next(direction) else fail SwapRefusal.nobody_there
@@ -268,4 +277,43 @@ pub fn Floor.swap(edit self, name: Name, direction: Direction) -> Thing fails Sw
   @places[thing] = from
   @places[:guest(name)] = to
   thing
+}
+
+// The guest and their partner each have the other's square. Nothing else has moved or turned.
+pub spec fn Floor.swaps_into(
+  self,
+  name: Name,
+  direction: Direction,
+  partner: Thing,
+  next: Floor,
+) -> Bool {
+  start = @places.get(:guest(name)) else return false
+  end = start.next(direction) else return false
+  @places.get(partner) == end
+    and is_someone_elses(partner, name)
+    and @is_open(start, end)
+    and identical(next.doors, @doors)
+    and identical(next.wedges, @wedges)
+    and every thing: Thing {
+      next.places.get(thing)
+        == if thing == :guest(name) {
+          end
+        } else if thing == partner {
+          start
+        } else {
+          @places.get(thing)
+        }
+    }
+}
+
+// The reason that's given for refusing a swap is true.
+pub spec fn Floor.refuses_swap(self, name: Name, direction: Direction, why: SwapRefusal) -> Bool {
+  start = @places.get(:guest(name)) else return false
+  end = start.next(direction) else return why is :nobody_there
+  has_partner = any thing, square in @places { square == end and is_someone_elses(thing, name) }
+  match why {
+    :nobody_there => not has_partner
+    :behind_a_wing(door) =>
+      has_partner and not @is_open(start, end) and @wing(start, direction)?.pivot == door
+  }
 }

@@ -20,6 +20,15 @@ spec fn Hotel.stops_step(self, name: Name, direction: Direction, stop: Stop) -> 
     and floor.is_someone_elses(thing, name)
 }
 
+// The guests who have moved have stopped leaning, and that's all that has changed of any errand.
+spec fn Hotel.swaps_into(self, name: Name, direction: Direction, next: Hotel) -> Bool {
+  (any partner: Thing { @floor.swaps_into(name, direction, partner, next.floor) })
+    and every guest, errand in @errands {
+      stays = next.floor.places.get(:guest(guest)) == @floor.places.get(:guest(guest))
+      next.errands.get(guest) == if stays { errand } else { Errand { ..errand, lean: none } }
+    }
+}
+
 // The door turns the way that it was pushed, with its whole group, and takes the pusher along.
 spec fn Hotel.is_pushed_into(self, name: Name, side: Side, next: Floor) -> Bool {
   opaque

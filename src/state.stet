@@ -4,6 +4,7 @@ part promises
 
 import shared_state { SharedState, Tx, Visitor }
 import ./commands { Action, Command }
+import ./floor { SwapRefusal }
 import ./grid { Direction }
 import ./guests { Guests }
 import ./hotel { Call, Event, Hotel, Report }
@@ -77,11 +78,13 @@ fn State.run(edit self, edit tx: Tx, name: Name, command: Command, now: Monotoni
   // A job that's given up, or that a porter ends, pays nothing and costs nothing.
   claim if command is :act(:go(_)) {
     (old self).pays_for_finished_jobs(name, self)
+  } else if command is :act(:swap(_)) {
+    (old self).pays_for_finished_jobs(none, self) and (old @hotel).readies_nothing(@hotel)
   } else {
     @guests.has_same_earnings(old @guests) and (old @hotel).readies_nothing(@hotel)
   }
 
-  claim if command is not :act(:go(_)) | :give_up | :take_job(_) {
+  claim if command is not :act(:go(_) | :swap(_)) | :give_up | :take_job(_) {
     every other: Name { @hotel.job_of(other) == (old @hotel).job_of(other) }
   }
 
@@ -106,6 +109,8 @@ fn State.run(edit self, edit tx: Tx, name: Name, command: Command, now: Monotoni
 fn State.act(edit self, edit tx: Tx, name: Name, action: Action) -> Text {
   claim if action is :go(_) {
     (old self).pays_for_finished_jobs(name, self)
+  } else if action is :swap(_) {
+    (old self).pays_for_finished_jobs(none, self) and (old @hotel).readies_nothing(@hotel)
   } else {
     @guests.has_same_earnings(old @guests)
       and (old @hotel).readies_nothing(@hotel)
@@ -114,8 +119,9 @@ fn State.act(edit self, edit tx: Tx, name: Name, action: Action) -> Text {
 
   claim if action is :preview(_) { identical(self, old self) and identical(tx, old tx) }
 
-  // From the lobby, a path pays nothing.
+  // From the lobby, a path or a swap pays nothing.
   proof paid_by(self, name, [], self)
+  proof paid_by(self, none, [], self)
   if @hotel.is_in_lobby(name) { return status(@hotel, name) }
   match action {
     :go(path) => @go(edit tx, name, path)
@@ -179,9 +185,24 @@ fn State.preview(self, name: Name, path: [Direction]) -> Text {
 
 fn State.swap(edit self, edit tx: Tx, name: Name, direction: Direction) -> Text {
   proved require not @hotel.is_in_lobby(name)
+  claim (old self).pays_for_finished_jobs(none, self) and (old @hotel).readies_nothing(@hotel)
 
-  events = @hotel.swap(name, direction) catch why { return narration.of_swap_refusal(why) }
+  // A swap that's refused changes nothing, and the reply says why.
+  claim every why: SwapRefusal {
+    if (old @hotel.floor).refuses_swap(name, direction, why) {
+      identical(self, old self)
+        and identical(tx, old tx)
+        and result == narration.of_swap_refusal(why)
+    }
+  }
+
+  events = @hotel.swap(name, direction) catch why {
+    proof paid_by(old self, none, [], self)
+    return narration.of_swap_refusal(why)
+  }
+
   @settle(edit tx, events, name)
+  proof paid_by(old self, none, events, self)
   recount(@hotel, Report { events }, name)
 }
 

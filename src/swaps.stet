@@ -4,6 +4,25 @@ part of hotel
 // A swap can finish the delivery of either guest, or both.
 pub fn Hotel.swap(edit self, name: Name, direction: Direction) -> List<Event> fails SwapRefusal {
   proved require not @is_in_lobby(name)
+  claim never panics
+  claim if fails { identical(self, old self) }
+  claim if fails SwapRefusal(why) { (old @floor).refuses_swap(name, direction, why) }
+
+  // After the two have changed places, all that happens is that those who've arrived deliver.
+  claim before Hotel.deliver(so_far) { (old self).swaps_into(name, direction, so_far) }
+  claim if succeeds {
+    any Hotel.deliver(delivered) returned _ { identical(self, delivered) }
+  }
+
+  claim if succeeds { @nobody_is_at_their_room() }
+  claim if succeeds { (old self).accounts_for_jobs(result, self) }
+  claim if succeeds { (old self).accounts_for_shares(none, result, self) }
+
+  // A swap neither readies a grand suitcase nor delivers one that's waiting.
+  claim (old self).readies_nothing(self)
+  claim every other: Name {
+    if (old self).is_waiting(other) { @is_waiting(other) }
+  }
 
   swapped = @change_places(name, direction)
   [swapped] + @deliver()
@@ -11,6 +30,11 @@ pub fn Hotel.swap(edit self, name: Name, direction: Direction) -> List<Event> fa
 
 fn Hotel.change_places(edit self, name: Name, direction: Direction) -> Event fails SwapRefusal {
   proved require not @is_in_lobby(name)
+  claim if fails { identical(self, old self) }
+  claim if fails SwapRefusal(why) { (old @floor).refuses_swap(name, direction, why) }
+  claim if succeeds {
+    (old self).swaps_into(name, direction, self) and not is_payment(result)
+  }
 
   thing = @floor.swap(name, direction)
   @errands[name].lean = none
