@@ -48,6 +48,7 @@ def mill_about(guest, seed):
     rng = random.Random(seed)
     for _ in range(3):
         guest.ask("take")
+        guest.ask(f"swap {rng.choice('ew')}".ljust(256))
         guest.ask("n" * rng.randrange(1, 6))
         guest.ask("p " + "ew" * 127)
         guest.ask("ew" * 128)
@@ -115,6 +116,20 @@ def calls_to_a_full_house():
         guest.hang_up()
 
 
+def swaps_in_a_full_house():
+    """Needs a fresh server, so that Bo's suitcase comes in next to Ann."""
+    ann, bo, guests = Guest("Ann"), Guest("Bo"), crowd(CAPACITY - 2)
+    ann.ask("take")
+    bo.ask("take")
+    for side in "we" * 25:
+        assert "You change places with Bo's suitcase." in ann.ask(f"swap {side}".ljust(256))
+    for guest in [bo] + guests:
+        guest.socket.sendall(b"quit\n")
+        assert guest.lines.read().count("* Ann changes places") == (50 if guest is bo else 0)
+    for guest in [ann, bo] + guests:
+        guest.hang_up()
+
+
 def on_a_fresh_server(*visits):
     server = subprocess.Popen(
         [os.environ["PROGRAM"], "--listen", f"127.0.0.1:{PORT}"], stdout=subprocess.PIPE
@@ -131,3 +146,4 @@ def on_a_fresh_server(*visits):
 
 on_a_fresh_server(short_stay, flood_of_talk, full_house)
 on_a_fresh_server(calls_to_a_full_house)
+on_a_fresh_server(swaps_in_a_full_house)
