@@ -121,7 +121,6 @@ fn State.act(edit self, edit tx: Tx, name: Name, action: Action) -> Text {
 
   // From the lobby, a path or a swap pays nothing.
   proof paid_by(self, name, [], self)
-  proof paid_by(self, none, [], self)
   if @hotel.is_in_lobby(name) { return status(@hotel, name) }
   match action {
     :go(path) => @go(edit tx, name, path)
@@ -202,7 +201,6 @@ fn State.swap(edit self, edit tx: Tx, name: Name, direction: Direction) -> Text 
   }
 
   @settle(edit tx, events, name)
-  proof paid_by(old self, none, events, self)
   recount(@hotel, Report { events }, name)
 }
 
