@@ -24,3 +24,21 @@ The owner has since settled the open question above, and these four have been me
 - **Chat can crowd out news of the game.** The pace is for each connection, so when 100 speak at once, even a guest who reads promptly misses news, which could be of a delivery. Speech could be dropped first, or paced for each address.
 - **Some words are paths.** `news` and `see` move a guest who's out on a job. They could be refused unless they follow `go`.
 - **A guest can be called You,** and others then read "Your push carries You to g6." The name could be reserved.
+
+## 2027-01-08: second review, after porters, grand jobs and swaps
+
+Tried on the built server:
+- 60,000 commands by 6, 12 and 24 guests, against a separately written model with motors, swaps, porters and grand jobs. The maps, replies, tips and each guest's news agreed, through 925 deliveries, 444 shares, 1,187 swaps and 19 guests sent back by a porter. The model didn't follow the board or the order of a reply's events. Just one delivery was by a swap, and none by a motor.
+- Odd names and speech, odd spellings of `swap` and `take`, lines at and over the limit, and quitting and coming back under the same name.
+- Floods of `take` and `give up`, and of `who`, from 499 connections, and the longest previews and endless lines from 40 to 50. Another guest's replies took 0.23 s at worst.
+- A quarter of an hour of real time, as a guest who's silent, stops partway through a line, or doesn't read. Each was checked out.
+
+**No bug was found.**
+
+### For the owner to decide
+1. **A stranger's swap can cost a guest their job, with no time to react.** Ann types `take` and `wwnw`, so she's at d7 and her suitcase at e7, with nothing on row 8. A minute later Bo, Cy, Di, Ed and Flo `take`, and Gus's `take` is refused as crowded. Cy types `swap n`, which puts Ann's suitcase on e8. Gus's next `take` has a porter send Ann back at once, though she has blocked the way only for a moment, and not by choice. That follows the rules as they're written, since the minute counts from her `take`. It could count from when she or her suitcase came onto row 8.
+
+The owner has already accepted these three gaps. Each is still there:
+- Five guests who each took a fresh job every 50 seconds kept a sixth out for the whole 140 seconds of the trial.
+- With one other guest standing on the floor, the trunks of `barricade` stayed put past the tidying, and the board still offered room 304.
+- A guest who isn't reading can miss news once talk has filled their connection. Swaps are a new way to cause that: the owner of a suitcase heard of 319 of 600 swaps, and then "You missed some news."
