@@ -76,24 +76,25 @@ A call for a shove counts as talk.
 
 Proved, for any layout of doors and any crowd:
 - **Squares.** Two guests or pieces of luggage are never on the same square. A step, a swap or a turn never takes anything through a wing, or makes it appear or vanish.
-- **Steps.** A step moves you, and at most your own suitcase or a trunk that you step into. It's only refused for the outside wall, another guest or their suitcase. A path is followed in order, until it ends, a step is stopped or you deliver.
-- **Swaps.** A swap exchanges your square with that of the other guest or their suitcase on that side. Apart from any delivery that it finishes, it moves nothing else, and changes no door, wedge or towing. It's refused exactly when there's no such guest or suitcase, or a wing is between you. Then nothing changes, nobody is sent news, and the reason that you're given is true.
+- **Steps.** A step that meets no wing moves you, and at most your own suitcase or a trunk that you step into. Only the outside wall, another guest or their suitcase can stop it. A path is followed in order, until it ends, a step is stopped or you deliver.
+- **Swaps.** You change places with the other guest, or their suitcase, on that side. That moves nothing else, and changes no door, wedge or towing, though a delivery may follow. A swap is refused exactly when there's no such guest or suitcase, or a wing is between you. Then nothing changes, nobody is sent news, and the reason that you're given is true.
 - **Pushes.** A push with nothing in its way turns that door the way that you pushed it, and takes you along. A heavy door needs a second guest shoving the same way, and a door with a motor can't be pushed. You only lean on a wing that's beside you. You stop when it turns, or when you try another step, are swept away, are moved by a swap or leave.
 - **Turns.** A turn moves every door of its group and no other, or else it jams and no door, guest or luggage moves. It jams exactly when a wedge, a trunk or a collision is in its way, and the cause that it gives is really there. Each time the motors run, each is tried once, always the same way round.
 - **Wedges.** You have one wedge at most. Moving it, taking it back, having it kicked out or leaving disturbs nobody else's.
 - **Jobs.** The board always has one grand job and four ordinary ones. From the lobby you get the job that you ask for, unless every way in is crowded, and it then comes off the board. You and your suitcase are on the floor exactly when you have a job.
 - **Porters.** A `take` only ends your job if you're lingering, the newcomer had no way in, and they come in on a square that you or your suitcase had. Nobody's tips change. If everyone with anything on row 8 is lingering, you can take any job on the board from the lobby.
-- **Sweeps.** A grand suitcase starts out waiting. A step readies it exactly when it turns the heavy doors and they move the suitcase, and no motor or other command does. Its helpers are then just the other guests whose shove made that turn, and later steps add none. Every helper is checked in, so a newcomer to a name inherits no share.
-- **Deliveries.** After each step, each swap and each motor's turn, whoever caused it, just those guests who have reached their room with a suitcase that isn't waiting deliver. Each delivery pays out exactly its job's tip, once, and only to its guest and its helpers. An ordinary job has no helpers. Each helper's share is worked out as an equal part of a quarter, rounded down. No command or motor changes tips in any other way.
-- **Giving up** always puts a checked-in guest in the lobby, and takes their suitcase and their wedge off the floor. Nothing in the command can panic, which would undo it. It changes nobody's tips, and ends nobody else's job.
+- **Sweeps.** A grand suitcase starts out waiting. It stops waiting when a shove turns the heavy doors and they move it, and in no other way. Its helpers are just the other guests whose shove made that turn, and nobody is added later. Every helper is checked in, so a newcomer to a name inherits no share.
+- **Deliveries.** After each step, swap or motor's turn, whoever caused it, you deliver exactly when you've reached your room with a suitcase that isn't waiting. Each delivery pays out exactly its job's tip, once, and only to its guest and its helpers. An ordinary job has no helpers. No command or motor changes tips in any other way. Each helper's share is worked out as an equal part of a quarter, rounded down. That they're then paid that very sum is only tested.
+- **Giving up** always puts a checked-in guest in the lobby, and takes their suitcase and their wedge off the floor. It changes nobody's tips, and ends nobody else's job.
 - **Tidying** never happens while anyone is out on a job, and changes no tips or jobs.
-- **Talk** never displaces news that's waiting for you, or uses any of the 16 KB for news of the game, and nor does passing on a call for a shove. Until news of the game itself overruns that, each line of it for you is queued. Sending it is only tested. If you aren't reading, talk can still fill your connection, and then those 16 KB are all the room there is.
+- **Talk,** including a call for a shove, never displaces news that's waiting for you, or uses any of the 16 KB for news of the game. A line of that news is queued for you whenever there's room, unless you've missed some and have yet to catch up. Counting the room that's left, and sending the news, are only tested. If you aren't reading, talk can still fill your connection, and you then miss any news of the game past those 16 KB.
 - **A preview** changes nothing, sends nobody news, and reads just as the move does if you make it before anything else changes.
 - **`news`** changes nothing.
 
-The proofs cover what happens in the hotel, and not how a line is read or a reply is worded. Paying
-tips, writing replies and tidying aren't proved free of panics. A panic would undo that command and
-disconnect its guest, or skip that round of the motors or of tidying.
+The proofs cover what happens in the hotel, and not how a line is read or a reply is worded. They
+also assume that a command doesn't panic, which is to stop on an internal error. `give up` is the only
+command that's proved never to. A panic would undo the command and disconnect its guest, or skip one
+round of the motors, of new jobs or of tidying.
 
 Only tested:
 - Reading names and commands, refusing reserved names, handing each command to the right function, and reading the doors and gears from the plan.
