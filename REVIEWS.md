@@ -42,3 +42,21 @@ The owner has already accepted these three gaps. Each is still there:
 - Five guests who each took a fresh job every 50 seconds kept a sixth out for the whole 140 seconds of the trial.
 - With one other guest standing on the floor, the trunks of `barricade` stayed put past the tidying, and the board still offered room 304.
 - A guest who isn't reading can miss news once talk has filled their connection. Swaps are a new way to cause that: the owner of a suitcase heard of 319 of 600 swaps, and then "You missed some news."
+
+## 2027-01-08: third review, of what the second left out
+
+Tried on the built server:
+- 11,000 commands by four guests who planned their routes, against a separately written model that also follows the board, the order of a reply's events, `who`, the motors' jams in `doors`, and calls for a shove. All agreed, through 313 deliveries: 95 by a motor, 26 by a stranger's swap and 29 by a stranger's push. Of the 313, 133 were grand, to all eight rooms, with 144 shares. The games had 2,118 jobs taken, 20 aged off and 12 tidyings. They had no wedges or porters, and no swap that finished two deliveries at once.
+- Four minutes of the longest speech, with jobs being taken, among 499 guests, 97 of whom didn't read. The server's memory stayed at 16 MB, and nobody who was reading was cut off.
+- Stopping the server while it's busy, restarting it on the same port, a port that's in use, and bad options.
+- Speech with emoji, joiners and right-to-left text, odd job numbers, CR LF at the limit of a line, and README.md's example.
+
+**No bug was found.** Three small things were seen, and not counted:
+- A guest who has saved up gets 51 lines answered at once: the burst of 50, and one more.
+- A guest who hangs up while they're being slowed keeps their name for up to a tenth of a second. After `quit`, it's free at once.
+- At a shutdown, a script with many lines still waiting has its connection reset, with no goodbye.
+
+### For the owner to decide
+1. **One line from a stranger can make a guest miss news, however promptly they read.** On a fresh server, before the motors first turn, Ann and then Bo `take`. Ann types `neeseeneenssenn`, and Bo types `neeeneeeene`, which brings both to door m5:n6. Bo then types `eswn` 64 times on one line, which carries Ann and her suitcase round and round. That's 18 KB of news at once, so she hears 455 of its 512 lines, and then "You missed some news." It follows the 16 KB rule, and `look` shows her where she is. But the gap that was accepted is for a guest who isn't reading. She could be told just where a path leaves her and her suitcase.
+
+The second review's question about swaps and porters is still open, as is the one in NOTES.md.
