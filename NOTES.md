@@ -1,7 +1,7 @@
 # Notes
 
 ## Open questions
-- Should a swap go through a wing? The request for `swap` doesn't mention wings, and rule 3 forbids it. For now a swap with a guest or a suitcase behind a wing is refused, as in "You can't swap through a wing of door g7:h8."
+None.
 
 ## Rules that must always hold
 1. A push turns the whole linked group of doors, or none of them.
@@ -35,6 +35,7 @@
 - A preview doesn't foresee the motors or other guests.
 - A guest changes places with their own suitcase by stepping into it. Other guests and their suitcases are in the way. A suitcase stays behind when its guest changes places with a trunk.
 - A swap can finish a delivery for either guest, or both. The other guest hears of the swap, and then of their delivery.
+- A swap with a guest or a suitcase behind a wing is refused, as in "You can't swap through a wing of door g7:h8."
 - A swap toward a trunk, or toward a wing with no other guest or suitcase of theirs behind it, gets "There's nobody there to swap with."
 - A swap makes no call for a shove, even if it brings a waiting suitcase to a heavy door.
 - If a jam has several causes, one is named, and a wedge comes first. A heavy door's jam is only found once two guests shove.
