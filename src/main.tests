@@ -372,13 +372,15 @@ fn roll_call(asker: Str) -> Text {
   lines.map(line => line.cut(',').0.replace(" is at", "").replace(" is in the", "")).join(", ")
 }
 
+const crowded = "Every way in from the lobby is crowded. Try again in a moment."
+
 test "five guests who stand still only shut a sixth out for a minute" {
   with_server(() => {
     check_in("Flo")
     start_jobs(five_guests)
     _ = receive("Flo")
     wait(55s)
-    expect send("Flo", "take") == "Every way in from the lobby is crowded. Try again in a moment."
+    expect send("Flo", "take") == crowded
     expect roll_call("Flo") == "Ann g8, Bo e8, Cy i8, Di b8, Ed l8, Flo lobby"
 
     wait(10s)
@@ -416,6 +418,61 @@ test "a porter counts the minute from a guest's present job" {
     wait(35s)
     expect send("Flo", "take").ends_with("You're at e8. Your suitcase is in tow at f8.")
     expect roll_call("Flo") == "Ann g8, Bo lobby, Cy i8, Di b8, Ed l8, Flo e8"
+  })
+}
+
+test "a guest whose suitcase is swapped onto row 8 has a minute, and then the earliest job goes" {
+  with_server(() => {
+    start_jobs(["Ann"])
+    expect send("Ann", "wwnw").ends_with("You're at d7. Your suitcase is in tow at e7.")
+    wait(65s)
+    start_jobs(["Bo", "Cy", "Di", "Ed", "Flo"])
+    expect send("Cy", "swap n").contains("You change places with Ann's suitcase.")
+    check_in("Gus")
+    expect send("Gus", "take") == crowded
+    expect roll_call("Gus") == "Ann d7, Bo g8, Cy e7, Di i8, Ed b8, Flo l8, Gus lobby"
+
+    wait(65s)
+    _ = send("Gus", "take")
+    expect roll_call("Gus") == "Ann lobby, Bo g8, Cy e7, Di i8, Ed b8, Flo l8, Gus d8"
+  })
+}
+
+test "a path that leaves row 8 and comes back starts the minute again" {
+  with_server(() => {
+    start_jobs(["Ann"])
+    wait(65s)
+    expect send("Ann", "wwnwse").ends_with("You're at e8. Your suitcase is in tow at d8.")
+    start_jobs(five_guests[1..])
+    check_in("Flo")
+    expect send("Flo", "take") == crowded
+    expect roll_call("Flo").starts_with("Ann e8,")
+  })
+}
+
+test "neither a preview nor moving along row 8 starts the minute again" {
+  with_server(() => {
+    start_jobs(["Ann"])
+    wait(65s)
+    _ = send("Ann", "preview wwnwse")
+    expect send("Ann", "ww").ends_with("You're at e8. Your suitcase is in tow at f8.")
+    start_jobs(five_guests[1..])
+    check_in("Flo")
+    expect send("Flo", "take").contains("You're at e8.")
+    expect roll_call("Flo").starts_with("Ann lobby,")
+  })
+}
+
+test "the minute goes on while a guest's suitcase stays on row 8 without them" {
+  with_server(() => {
+    start_jobs(five_guests)
+    wait(30s)
+    expect send("Ann", "n").ends_with("You're at g7. Your suitcase is out of reach at h8.")
+    expect send("Ann", "s").contains("You're at g8.")
+    wait(35s)
+    check_in("Flo")
+    _ = send("Flo", "take")
+    expect roll_call("Flo") == "Ann lobby, Bo e8, Cy i8, Di b8, Ed l8, Flo g8"
   })
 }
 
