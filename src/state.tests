@@ -374,3 +374,82 @@ test "a crowd that shoves, gives up and reconnects at random is tipped as the mo
   expect shared_tips > 10
   if may_swap { expect delivered_by_swaps > 0 }
 }
+
+// Guests come in beside these doors, so steps, pushes and the motor take them off row 8 and back.
+const doors_by_the_lobby = "\n".repeat(13) + """
+  | .   .   .   .   . | .   . | .   . | .
+  |                   o---    M       o---
+  | .   .   .   .   .   .   .   .   .   .
+  """
+
+// A slow model of lingering. It looks at the squares after every step, swap and turn.
+data Watch { on_row_8_since: Map<Name, MonotonicTime> = Map() }
+
+fn Watch.look(edit self, seen: Hotel, now: MonotonicTime) {
+  var found = Map<Name, MonotonicTime>()
+  for thing, square in seen.floor.places {
+    if thing is :guest(name) | :suitcase(name) and "{square}".ends_with("8") {
+      found[name] = @on_row_8_since.get(name) else now
+    }
+  }
+
+  @on_row_8_since = found
+}
+
+fn Watch.follow(edit self, take seen: Hotel, name: Name, path: [Direction], now: MonotonicTime) {
+  for direction in path {
+    if seen.go(name, [direction]).stop is not none { return }
+    @look(seen, now)
+  }
+}
+
+fn Watch.lingerers(self, now: MonotonicTime) -> List<Name> {
+  @on_row_8_since.filter((_, since) => since + 1m <= now).keys()
+}
+
+// A porter only sends back those whom the model has seen lingering, and does if that's enough.
+// Returns how many went.
+fn Watch.check_porter(self, take state: State, now: MonotonicTime) -> Int {
+  (before, lingerers) = (copy state.hotel, @lingerers(now))
+  reply = state.obey("Zoe", :take_job(:oldest_ordinary), now)
+  gone = before.errands.keys().filter(name => state.hotel.is_in_lobby(name))
+  expect gone.all(name => lingerers.has(name))
+
+  var cleared = copy before, has_room = true
+  for name in lingerers { cleared.return_to_lobby(name) }
+  cleared.enter("Zoe", state.board.jobs[0], now) catch _ { has_room = false }
+  expect reply.contains("is crowded") == not has_room
+  gone.size
+}
+
+test "a porter only ends a job after a whole minute on row 8, however its guest got there" {
+  set_time_limit(120s)
+  crowd: List<Name> = ["Ann", "Bo", "Cy", "Di", "Ed", "Flo", "Gus", "Hal", "Ivy", "Jo"]
+  drawing: Str = each(plan.drawing, doors_by_the_lobby)
+  var state = State { ..opening_day(1, crowd + ["Zoe"]), hotel: Hotel(drawing) }
+  var rng = random.new(each(0..4)), tx = Tx.for_test(), watch = Watch {}, now = dawn, sent_back = 0
+  for _ in 0..2000 {
+    name = crowd[rng.below(crowd.size)]
+    path = List.filled_by(1 + rng.below(4), _ => Direction.all[rng.below(4)])
+    if state.hotel.is_in_lobby(name) {
+      _ = state.obey(name, :take_job(:oldest_ordinary), now)
+    } else {
+      match rng.below(10) {
+        0 => state.run_motors(edit tx)
+        1 => _ = state.obey(name, :give_up, now)
+        2 => _ = state.obey(name, :act([Action.drop, :grab, :preview(path)][rng.below(3)]), now)
+        3..=5 => _ = state.obey(name, :act(:swap(path[0])), now)
+        else => {
+          watch.follow(state.hotel, name, path, now)
+          _ = state.obey(name, :act(:go(path)), now)
+        }
+      }
+    }
+
+    watch.look(state.hotel, now)
+    now += rng.below(4) * 1s
+    for delay in [0s, 30s, 59s, 60s] { sent_back += watch.check_porter(state, now + delay) }
+  }
+
+  expect sent_back > 100
+}
