@@ -12,7 +12,7 @@ None.
 6. A preview changes nothing, and shows just what the move would do if I made it now.
 7. The lobby always has a job for me, and I'm tipped once for it, when my suitcase and I both reach the room, unless it's a grand suitcase that's still waiting.
 8. My suitcase and I are on the floor exactly when I have a job, and I only lean on a wing that's beside me.
-9. A porter only ends my job if I'm lingering, and a guest who had no way in gets in by it. Nobody's tips change.
+9. A porter only ends my job if I or my suitcase has been on row 8 for the whole of the last minute, and a guest who had no way in gets in by it. Nobody's tips change.
 10. If everyone who has anything on row 8 is lingering, I can take any job on the board from the lobby.
 11. However much the others say or call for a shove, it never makes me miss news of the game that's waiting for me at the server.
 12. A grand suitcase is only delivered after a heavy door has swept it during that job.
@@ -24,6 +24,7 @@ None.
 ## Other rules
 - The lobby is off the floor, and has room for everyone. A delivery takes the guest back there.
 - A guest enters on two free squares along the south wall, with no wing between them. If there are none, and a porter can't free any, the job stays on the board and they try again.
+- If one move takes a guest off row 8 and brings their suitcase onto it, or the other way round, that's no break in their minute.
 - The board has five jobs, and at first job 5 is the grand one. One that's taken is replaced at once, and the oldest every two minutes, each by one of its own kind. One that's given up is gone, and costs nothing.
 - A delivery counts whoever caused it, be it a stranger or a motor, and the tip goes to the guest who has the job, less any helpers' shares.
 - "It has yet to be swept by a heavy door." follows the line "Your suitcase is … at …". News, jams and other guests' replies that mention the suitcase don't gain it.

@@ -43,11 +43,15 @@ can't go through a wing or be part of a path, and it has no preview.
 
 Every two minutes, if nobody is out on a job, the doors and trunks are put back as they began.
 
-You're *lingering* if you took your present job 60 seconds ago or more, and you or your suitcase is
-on row 8. If a `take` finds every way in crowded, a porter sends back the fewest lingering guests
-whose going opens one, just as if they'd given up. Of equally few, those go whose earliest job was
-taken first, and then likewise for the next. If their going can't open a way in, nobody goes. So
-guests who keep taking fresh jobs can still crowd the way in.
+You're *lingering* once you or your suitcase has been on row 8 for the last 60 seconds of your
+present job, without a break. The minute starts at `take`. It starts again whenever one of you comes
+onto row 8 while neither was there, by anyone's step, push or swap, even partway through a path.
+Moving along row 8 doesn't restart it, and nor does one of you leaving while the other stays.
+
+If a `take` finds every way in crowded, a porter sends back the fewest lingering guests whose going
+opens one, just as if they'd given up. Of equally few, those go whose earliest job was taken first,
+and then likewise for the next. If their going can't open a way in, nobody goes. So guests who keep
+taking fresh jobs, or leaving row 8 and coming back, can still crowd the way in.
 
 One of the five jobs is *grand*, and tips four times as much. Its suitcase is *waiting*, and can't be
 delivered, until a turn of the heavy doors sweeps it. Get it onto one of the four squares around an

@@ -11,6 +11,7 @@ import ./names { Name }
 pub data Errand {
   job: Job,
   taken_at: MonotonicTime,
+  on_row_8_since: MonotonicTime? = none,  // the guest or their suitcase, without a break
   is_towing: Bool = true,
   lean: Side? = none,  // the wing of a heavy door that they're pushing, while they wait for help
   is_swept: Bool = false,  // whether the heavy doors have swept a grand suitcase
@@ -36,6 +37,8 @@ pub type Hotel { pub readonly floor: Floor, pub readonly errands: Map<Name, Erra
       or (errand.job.is_grand and errand.is_swept and not errand.helpers.has(name))
   }
   claim every _, errand in @errands { has_no_repeats(errand.helpers) }
+  // A guest's minute doesn't outlast any move that leaves them with nothing on row 8.
+  claim every name, errand in @errands { errand.on_row_8_since is none or @is_on_row_8(name) }
 
 pub fn Hotel.new(drawing: Str) -> Hotel { Hotel { floor: Floor(drawing) } }
 
@@ -55,7 +58,10 @@ pub fn Hotel.enter(edit self, name: Name, job: Job, now: MonotonicTime) fails Re
   claim never panics
   claim succeeds == ((old self).is_in_lobby(name) and (old self).has_a_way_in())
   claim if fails { identical(self, old self) }
-  claim if succeeds { @errands.get(name) == Errand { job, taken_at: now } }
+  claim if succeeds {
+    @errands.get(name) == Errand { job, taken_at: now, on_row_8_since: now }
+  }
+
   claim if succeeds {
     @floor.places.get(:guest(name)) is some(guest)
       and @floor.places.get(:suitcase(name)) is some(suitcase)
@@ -78,7 +84,7 @@ pub fn Hotel.enter(edit self, name: Name, job: Job, now: MonotonicTime) fails Re
 
   // allow(slow-guard): likewise.
   @floor.put(:suitcase(name), beside)
-  @errands[name] = Errand { job, taken_at: now }
+  @errands[name] = Errand { job, taken_at: now, on_row_8_since: now }
 }
 
 // Finds two free squares along the south wall with no wing between them, near the middle.

@@ -243,6 +243,15 @@ test "a motor can finish a delivery, even while another is jammed" {
   expect hotel.floor.doors[first_door] == jammed
 }
 
+// Everyone has been where they are since they took their job.
+fn standing_still(seen: Floor, take errands: Map<Name, Errand>) -> Hotel {
+  for name, edit errand in errands {
+    if has_a_thing_on_row_8(seen, name) { errand.on_row_8_since = errand.taken_at }
+  }
+
+  Hotel { floor: seen, errands }
+}
+
 // Each mark is a square of row 8, on a floor with no doors. A is a guest, a is their suitcase,
 // and # is a trunk. What's left out is on row 7. A took a job at dawn, B a second later, and so on.
 fn lined_up(row: Str) -> Hotel {
@@ -260,7 +269,7 @@ fn lined_up(row: Str) -> Hotel {
     }
   }
 
-  Hotel { floor: lined, errands }
+  standing_still(lined, errands)
 }
 
 fn sent_back_from(row: Str, since_dawn: Duration) -> Text {
@@ -300,7 +309,7 @@ fn random_crowd(edit rng: Rng) -> Hotel {
   var squares = copy grid.squares().last_items(max(grid.width, things.size + rng.below(2)))
   rng.shuffle(edit squares)
   for at, thing in things { crowded.put(thing, squares[at]) }
-  Hotel { floor: crowded, errands }
+  standing_still(crowded, errands)
 }
 
 fn Hotel.without(self, guests: [Name]) -> Hotel {

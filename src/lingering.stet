@@ -2,7 +2,11 @@
 part of hotel
 
 pub spec fn Hotel.is_lingering(self, name: Name, now: MonotonicTime) -> Bool {
-  @errands.get(name) is some(errand) and now - errand.taken_at >= 60s and @is_on_row_8(name)
+  @on_row_8_since(name) is some(since) and now - since >= 60s and @is_on_row_8(name)
+}
+
+spec fn Hotel.on_row_8_since(self, name: Name) -> MonotonicTime? {
+  try @errands.get(name)?.on_row_8_since
 }
 
 spec fn Hotel.is_on_row_8(self, name: Name) -> Bool {

@@ -119,6 +119,7 @@ fn Hotel.step(edit self, name: Name, direction: Direction) -> List<Event> fails 
     }
   }
 
+  stop_minutes(edit @errands, @floor)
   []
 }
 
@@ -306,6 +307,7 @@ fn Hotel.turn(edit self, turn: Turn, pusher: Name?) -> List<Event> fails Jam {
     }
   }
 
+  stop_minutes(edit @errands, @floor)
   moved.map((thing, square) => Event.carried(pusher, thing, square))
 }
 

@@ -89,7 +89,7 @@ fn State.run(edit self, edit tx: Tx, name: Name, command: Command, now: Monotoni
   }
 
   match command {
-    :act(action) => @act(edit tx, name, action)
+    :act(action) => @act(edit tx, name, action, now)
     :jobs => @list_jobs()
     :take_job(choice) => @take_job(edit tx, name, choice, now)
     :give_up => @give_up(edit tx, name)
@@ -106,7 +106,7 @@ fn State.run(edit self, edit tx: Tx, name: Name, command: Command, now: Monotoni
   }
 }
 
-fn State.act(edit self, edit tx: Tx, name: Name, action: Action) -> Text {
+fn State.act(edit self, edit tx: Tx, name: Name, action: Action, now: MonotonicTime) -> Text {
   claim if action is :go(_) {
     (old self).pays_for_finished_jobs(name, self)
   } else if action is :swap(_) {
@@ -123,9 +123,9 @@ fn State.act(edit self, edit tx: Tx, name: Name, action: Action) -> Text {
   proof paid_by(self, name, [], self)
   if @hotel.is_in_lobby(name) { return status(@hotel, name) }
   match action {
-    :go(path) => @go(edit tx, name, path)
+    :go(path) => @go(edit tx, name, path, now)
     :preview(path) => @preview(name, path)
-    :swap(direction) => @swap(edit tx, name, direction)
+    :swap(direction) => @swap(edit tx, name, direction, now)
     :drop => {
       @hotel.set_towing(name, false)
       "You let go of your suitcase. Type 'grab' to tow it again."
@@ -156,16 +156,18 @@ fn State.act(edit self, edit tx: Tx, name: Name, action: Action) -> Text {
   }
 }
 
-fn State.go(edit self, edit tx: Tx, name: Name, path: [Direction]) -> Text {
+fn State.go(edit self, edit tx: Tx, name: Name, path: [Direction], now: MonotonicTime) -> Text {
   claim (old self).pays_for_finished_jobs(name, self)
   claim (old self).preview(name, path)
     == "If you did that now:\n{result}\nThat was a preview. Nothing has moved."
 
   report = @hotel.go(name, path)
+  reply = recount(@hotel, report, name)
+  @hotel.start_minutes(now)
   @settle(edit tx, report.events, name)
   if report.call is some(call) { @pass_on_call(edit tx, name, call) }
   proof paid_by(old self, name, report.events, self)
-  recount(@hotel, report, name)
+  reply
 }
 
 // A call counts as talk, so that repeating it can't drown out news of the game.
@@ -182,7 +184,13 @@ fn State.preview(self, name: Name, path: [Direction]) -> Text {
   "If you did that now:\n{recount(imagined, report, name)}\nThat was a preview. Nothing has moved."
 }
 
-fn State.swap(edit self, edit tx: Tx, name: Name, direction: Direction) -> Text {
+fn State.swap(
+  edit self,
+  edit tx: Tx,
+  name: Name,
+  direction: Direction,
+  now: MonotonicTime,
+) -> Text {
   proved require not @hotel.is_in_lobby(name)
   claim (old self).pays_for_finished_jobs(none, self) and (old @hotel).readies_nothing(@hotel)
 
@@ -200,14 +208,16 @@ fn State.swap(edit self, edit tx: Tx, name: Name, direction: Direction) -> Text 
     return narration.of_swap_refusal(why)
   }
 
+  @hotel.start_minutes(now)
   @settle(edit tx, events, name)
   recount(@hotel, Report { events }, name)
 }
 
-pub fn State.run_motors(edit self, edit tx: Tx) {
+pub fn State.run_motors(edit self, edit tx: Tx, now: MonotonicTime) {
   claim (old self).pays_for_finished_jobs(none, self)
 
   events = @hotel.run_motors()
+  @hotel.start_minutes(now)
   @settle(edit tx, events, none)
 }
 

@@ -64,7 +64,7 @@ test "in a milling crowd, previews come true and everyone can give up" {
       for guest in crowd { expect_tidy(state.hotel, guest) }
     }
 
-    state.run_motors(edit tx)
+    state.run_motors(edit tx, dawn)
   }
 
   expect jams > 0
@@ -126,7 +126,7 @@ test "a lone guest can deliver job after job, to every room, and is tipped once 
     expect state.obey("Bo", :who)
       == "Ann is in the lobby, with ${earned} in tips.\nBo is in the lobby, with $0 in tips."
     rooms.add(job.room.number)
-    state.run_motors(edit tx)
+    state.run_motors(edit tx, dawn)
   }
 }
 
@@ -138,7 +138,7 @@ test "a motor turns its door the way that `doors` says" {
   var state = opening_day(1, ["Ann"]), tx = Tx.for_test()
   expect state.obey("Ann", :doors).contains("{door} {spin}, by motor")
   before = state.hotel.floor.doors[door].wings
-  state.run_motors(edit tx)
+  state.run_motors(edit tx, dawn)
   expect state.hotel.floor.doors[door].wings == before.turned(spin)
 }
 
@@ -203,8 +203,8 @@ test "a guest hears just the same news of the game, however much the others say"
       expect noisy.obey(name, command) == quiet.obey(name, command)
     }
 
-    quiet.run_motors(edit tx)
-    noisy.run_motors(edit tx)
+    quiet.run_motors(edit tx, dawn)
+    noisy.run_motors(edit tx, dawn)
     reader = crowd[rng.below(4)]
     expect noisy.catch_up(reader).filter(line => not is_talk(line)) == quiet.catch_up(reader)
   }
@@ -435,7 +435,7 @@ test "a porter only ends a job after a whole minute on row 8, however its guest 
       _ = state.obey(name, :take_job(:oldest_ordinary), now)
     } else {
       match rng.below(10) {
-        0 => state.run_motors(edit tx)
+        0 => state.run_motors(edit tx, now)
         1 => _ = state.obey(name, :give_up, now)
         2 => _ = state.obey(name, :act([Action.drop, :grab, :preview(path)][rng.below(3)]), now)
         3..=5 => _ = state.obey(name, :act(:swap(path[0])), now)

@@ -39,5 +39,6 @@ fn Hotel.change_places(edit self, name: Name, direction: Direction) -> Event fai
   thing = @floor.swap(name, direction)
   @errands[name].lean = none
   if thing is :guest(other) { @errands[other].lean = none }
+  stop_minutes(edit @errands, @floor)
   :swapped(name, thing, @floor.places[thing])
 }
