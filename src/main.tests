@@ -964,3 +964,39 @@ test "of two who swap with each other at once, one does, and the other then meet
     }
   })
 }
+
+// Ann is at n6 with her suitcase at m6, and Bo is at m5. The motors have yet to turn.
+fn with_both_at_one_door(scenario: fn()) {
+  with_server(() => {
+    start_jobs(["Ann", "Bo"])
+    expect send("Ann", "neeseeneenssenn")
+      .ends_with("You're at n6. Your suitcase is out of reach at m6.")
+    expect send("Bo", "neeeneeeene").contains("You're at m5.")
+    expect receive("Ann") == ""
+    scenario()
+  })
+}
+
+test "a guest hears just where the longest path leaves them, and its walker reads every step" {
+  with_both_at_one_door(() => {
+    path = "eswn".repeat(64)
+    expect send("Bo", "p {path[..252]}").count("Your push carries Ann to") == 252
+    reply = send("Bo", path)
+    for words in ["Door m5:n6 turns clockwise.", "carries Ann to", "carries Ann's suitcase to"] {
+      expect reply.count(words) == 256
+    }
+
+    expect receive("Ann").lines()
+      == ["* Bo's push carries you to n6.", "* Bo's push carries your suitcase to m6."]
+  })
+}
+
+test "a guest hears of each path that carries them" {
+  with_both_at_one_door(() => {
+    first = "* Bo's push carries you to m6.\n* Bo's push carries your suitcase to m5."
+    second = "* Bo's push carries you to m5.\n* Bo's push carries your suitcase to n5."
+    (lines, news) = each(("es", "{second}"), ("e\ns", "{first}\n{second}"))
+    _ = send("Bo", lines)
+    expect receive("Ann") == news
+  })
+}
