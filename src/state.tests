@@ -453,3 +453,71 @@ test "a porter only ends a job after a whole minute on row 8, however its guest 
 
   expect sent_back > 100
 }
+
+// Guests come in beside these doors, and a path can go round and round the two that aren't heavy.
+const roundabouts = "\n".repeat(13) + """
+  | .   .   .   .   . | .   . | .   . | .
+  |                ---o--- ---H--- ---o---
+  | .   .   .   .   . | .   . | .   . | .
+  """
+
+// A slow model of a path's news. It types one step a line, and strikes out each line about being
+// carried when there's another about the same thing.
+fn news_step_by_step(take state: State, walker: Name, path: [Direction]) -> Map<Name, List<Text>> {
+  var heard = Map.of(state.guests.names(), name => (name, List<Text>()))
+  for direction in path {
+    var tried = copy state.hotel
+    is_stopped = tried.go(walker, [direction]).stop is not none
+    _ = state.obey(walker, :act(:go([direction])))
+    for name, edit lines in heard {
+      for line in state.catch_up(name) {
+        for words in [" carries you to ", " carries your suitcase to "] {
+          if line.contains(words) { lines.retain(earlier => not earlier.contains(words)) }
+        }
+
+        lines.push(line)
+      }
+    }
+
+    if is_stopped or state.hotel.is_in_lobby(walker) { break }
+  }
+
+  heard
+}
+
+test "of any path, a guest hears just their last ride and their suitcase's, among all other news" {
+  set_time_limit(120s)
+  crowd: List<Name> = ["Ann", "Bo", "Cy", "Di", "Ed"]
+  var state = State { ..opening_day(1, crowd), hotel: Hotel(roundabouts) }
+  var rng = random.new(each(0..4)), longest_ride = 0, mixed_news = 0
+  for number in 0..3000 {
+    walker = crowd[rng.below(crowd.size)]
+    if state.hotel.is_in_lobby(walker) {
+      room = plan.Room { number: 1, mat: Square { x: 3 + rng.below(8), y: 6 }, tip: 7 }
+      job = jobs.Job { number, contents: "bees", room, tip: 28, is_grand: rng.below(2) == 0 }
+      state.hotel.enter(walker, job, dawn) catch _ {}  // The way in may be crowded.
+    } else if state.hotel.square_of(walker).y < 5 or rng.below(20) == 0 {
+      _ = state.obey(walker, :give_up)
+    } else {
+      // It mostly turns the same way at each step, which is how to go round a door.
+      var path = List.filled(1, Direction.all[rng.below(4)])
+      spin = grid.Spin.all[rng.below(2)]
+      for _ in 0..[0, 1, 3, 9, 255][rng.below(5)] {
+        last = path[path.size - 1]
+        path.push(if rng.below(30) > 0 { last.turned(spin) } else { Direction.all[rng.below(4)] })
+      }
+
+      for name in crowd { _ = state.catch_up(name) }
+      expected = news_step_by_step(state, walker, path)
+      reply = state.obey(walker, :act(:go(path)))
+      for name in crowd {
+        news = state.catch_up(name)
+        expect news == expected[name]
+        longest_ride = max(longest_ride, reply.count(" carries {name} to "))
+        if 0 < news.count(line => line.contains(" carries ")) < news.size { mixed_news += 1 }
+      }
+    }
+  }
+
+  expect longest_ride > 20 and mixed_news > 0
+}
