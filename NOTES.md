@@ -20,6 +20,7 @@ None.
 14. The board always has one grand job and four ordinary ones.
 15. A swap moves just me and the one guest or suitcase that I swap with, and turns no door.
 16. A swap that's refused changes nothing, and the reply says why.
+17. However long another guest's path is, I hear at most once that it carries me, and once that it carries my suitcase. Each names the last square that it carried that one to.
 
 ## Other rules
 - The lobby is off the floor, and has room for everyone. A delivery takes the guest back there.

@@ -74,7 +74,8 @@ unless they've disconnected. If your job ends in any other way, nobody is paid.
 
 Each reply ends with an empty line. News arrives between replies, on lines that begin with `* `. Talk
 and news of the game may each have 16 KB waiting for you, and you're told if you miss some of either.
-A call for a shove counts as talk.
+A call for a shove counts as talk. However often another guest's path carries you, you hear only of
+the last time, and likewise for your suitcase.
 
 ## What's proved and what's tested
 

@@ -73,6 +73,24 @@ pub fn concerns(event: Event) -> Name? {
   }
 }
 
+// A path can carry someone hundreds of times, and only where it leaves them is news.
+pub fn without_earlier_rides(events: [Event]) -> List<Event> {
+  var news = List<Event>()
+  for at, event in events {
+    if event is :carried(_, thing, _) and events[at + 1..].any(later => carries(later, thing)) {
+      continue
+    }
+
+    news.push(event)
+  }
+
+  news
+}
+
+fn carries(event: Event, thing: Thing) -> Bool {
+  event is :carried(_, carried, _) and carried == thing
+}
+
 // Only the guest whom it concerns reads of such an event, whoever caused it.
 fn is_private(event: Event) -> Bool {
   event is :readied(_) | :helped(_, _) | :called_off(_, _) | :shared(_, _, _)

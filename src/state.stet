@@ -273,7 +273,7 @@ fn State.settle(edit self, edit tx: Tx, events: [Event], actor: Name?) {
 fn State.announce(edit self, edit tx: Tx, events: [Event], actor: Name?) {
   claim @guests.has_same_names(old @guests) and @guests.has_same_earnings(old @guests)
 
-  for event in events {
+  for event in narration.without_earlier_rides(events) {
     if narration.concerns(event) is some(name) and name != actor {
       @guests.tell(edit tx, name, narration.of_event(event, name))
     }

@@ -130,6 +130,23 @@ def swaps_in_a_full_house():
         guest.hang_up()
 
 
+def round_and_round():
+    """Needs a fresh server, since both set off before the motors first turn."""
+    ann, bo = Guest("Ann"), Guest("Bo")
+    ann.ask("take")
+    bo.ask("take")
+    ann.ask("neeseeneenssenn")
+    bo.ask("neeeneeeene")
+    assert bo.ask("eswn" * 64).count("Door m5:n6 turns clockwise.") == 256
+    ann.socket.sendall(b"quit\n")
+    assert [line for line in ann.lines if line.startswith("* ")] == [
+        "* Bo's push carries you to n6.\n",
+        "* Bo's push carries your suitcase to m6.\n",
+    ]
+    for guest in [ann, bo]:
+        guest.hang_up()
+
+
 def on_a_fresh_server(*visits):
     server = subprocess.Popen(
         [os.environ["PROGRAM"], "--listen", f"127.0.0.1:{PORT}"], stdout=subprocess.PIPE
@@ -147,3 +164,4 @@ def on_a_fresh_server(*visits):
 on_a_fresh_server(short_stay, flood_of_talk, full_house)
 on_a_fresh_server(calls_to_a_full_house)
 on_a_fresh_server(swaps_in_a_full_house)
+on_a_fresh_server(round_and_round)
