@@ -95,7 +95,31 @@ test "a shutdown says goodbye, and doesn't wait for an idle guest" {
     expect since.exit_codes() == [0]
     elapsed_ms = checkpoint().at - since.at
     expect elapsed_ms < 1000
-    expect receive("Ann") == "The hotel is closing. Goodbye."
+    expect receive("Ann") == goodbye
+  })
+}
+
+const goodbye = "The hotel is closing. Goodbye."
+const in_the_lobby = "You're in the lobby. Type 'jobs', or 'take' one."
+
+// Stops the server, which has to end well within a second, and without a warning.
+fn close_the_hotel() {
+  since = checkpoint()
+  send_sigterm()
+  elapsed_ms = checkpoint().at - since.at
+  expect since.exit_codes() == [0] and elapsed_ms < 1000
+  expect not since.was_logged("ran out")
+}
+
+test "a shutdown says goodbye to a busy guest too, and drops the lines that are waiting" {
+  with_server(() => {
+    for name in ["Ann", "Bo"] { check_in(name) }
+    early = write_bytes("Bo", "unwedge\n".repeat(100), 400ms).bytes().utf8_lossy()
+    close_the_hotel()
+    heard = early + receive("Bo")
+    answered = heard.count(in_the_lobby)
+    expect 0 < answered < 20 and heard == "{in_the_lobby}\n\n".repeat(answered) + goodbye
+    expect receive("Ann") == goodbye
   })
 }
 
