@@ -123,6 +123,35 @@ test "a shutdown says goodbye to a busy guest too, and drops the lines that are 
   })
 }
 
+test "whatever a guest has sent, a shutdown gives whole replies and then a prompt goodbye" {
+  var rng = random.new(each(0..3))
+  has_name = each(true, false)
+  unfinished = "x".repeat(if has_name { each(0, 5, 300) } else { each(0, 5) })
+  exchanges = List.filled_by(each(0, 3, 100), number => match (has_name, rng.below(3)) {
+    (false, 0) => (Text("you"), Text(reserved_reply))
+    (false, _) => ("say hi", "A name is 1 to 16 letters from A to Z. What name, please?")
+    (true, 0) => ("x".repeat(257), "A line can have 256 bytes at most.")
+    (true, _) => ("say {number}", "You say: {number}")
+  })
+
+  with_server(() => {
+    check_in("Ann")
+    if has_name { check_in("Bo") } else { _ = receive("Bo") }
+    wait(rng.below(6000) * 1ms)  // He may save up a burst.
+    typed = exchanges.map(((line, _)) => "{line}\n").join("") + unfinished
+    early = write_bytes("Bo", typed, (1 + rng.below(500)) * 1ms).bytes().utf8_lossy()
+    close_the_hotel()
+
+    heard = early + receive("Bo")
+    replies = exchanges[..heard.count("\n\n")].map(((_, reply)) => reply)
+    expect heard == (replies + [goodbye]).join("\n\n")
+
+    // Nothing was carried out without its reply.
+    talk = replies.filter_map(reply => reply.strip_prefix("You say: ").map(n => "* Bo says: {n}"))
+    expect receive("Ann") == (talk + [goodbye]).join("\n")
+  })
+}
+
 test "taking a job posts another, and giving it up leads back to the lobby" {
   with_server(() => {
     check_in("Ann")
