@@ -51,3 +51,4 @@ None.
 - The server takes 500 connections, and lines of 256 bytes. A connection is slowed to 10 lines a second, of any kind. It can save up a burst of 50, but doesn't start with one.
 - A guest who types nothing for 15 minutes is checked out, so that they don't block the way for good. While their connection is too full to write to, it's 15 minutes without reading that ends their stay.
 - Talk and news of the game may each have 16 KB waiting for a guest. Past that, the guest misses that kind until they catch up, and is told once: "You missed some talk." or "You missed some news." What's passed on stays in order.
+- When the server is told to stop, each guest gets the whole reply to each line that was carried out, and then "The hotel is closing. Goodbye." Their other lines are dropped, and so is one that's half typed. If everyone is reading, that takes under a second, and there's no warning.

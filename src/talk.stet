@@ -3,7 +3,7 @@ import net
 import rate_limit { Bucket, BucketLimit }
 import shared_state
 import tasks
-import server/listener { Connection }
+import server/listener { Connection, EndReason }
 import ./commands
 import ./guests
 import ./names { Name }
@@ -44,7 +44,7 @@ pub fn handle_connection(edit connection: Connection) {
   loop {
     keep_pace(edit connection, edit allowance)
     line = next_line(edit connection, stay.name) catch :too_long {
-      connection.skip_line()
+      until_closing(edit connection, (edit open) => open.skip_line())
       reply(edit connection, "A line can have {max_line_size} bytes at most.")
       continue
     }
@@ -72,9 +72,28 @@ fn first_allowance(now: MonotonicTime) -> Bucket {
 
 fn keep_pace(edit connection: Connection, edit allowance: Bucket) {
   while allowance.try_take(pace, Clock.monotonic()) is :wait(delay) {
-    connection.flush()
-    if tasks.sleep(delay) is not :woke { fail listener.EndReason.draining }
+    until_closing(edit connection, _ => {
+      if tasks.sleep(delay) is not :woke { fail EndReason.draining }
+    })
   }
+}
+
+// Every wait for a line or for the pace goes through here. A shutdown would otherwise answer all
+// the lines that have arrived, and wait for the rest of one that's half typed.
+fn until_closing<R: Owned>(
+  edit connection: Connection,
+  wait: fn(edit Connection) -> R fails EndReason,
+) -> R {
+  connection.flush()  // A read would do this too, but it mustn't be cut short.
+  connection.mark_idle()
+  if listener.is_draining() { fail EndReason.draining }
+  tasks.cancel_when(
+    () => wait(edit connection) catch :idle {
+      // A read that's canceled looks like one that timed out.
+      fail if tasks.is_canceled() { EndReason.draining } else { EndReason.idle }
+    },
+    () => _ = Signal.wait_for_term(),
+  )
 }
 
 // An empty line ends each reply.
@@ -85,8 +104,8 @@ fn check_in(edit connection: Connection, edit allowance: Bucket) -> Stay? {
   reply(edit connection, "This is the Revolving Door Hotel. What name, please?")
   loop {
     keep_pace(edit connection, edit allowance)
-    connection.mark_idle()
-    name = names.parse(connection.read_line(max_line_size).utf8_lossy()) else {
+    line = until_closing(edit connection, (edit open) => open.read_line(max_line_size))
+    name = names.parse(line.utf8_lossy()) else {
       reply(edit connection, "A name is 1 to 16 letters from A to Z. What name, please?")
       continue
     }
@@ -114,8 +133,10 @@ fn next_line(edit connection: Connection, name: Name) -> Text {
       connection.send(shared_state.change(Shared, (state, _) => state.take_news(name)))
     }
 
-    connection.mark_idle()
-    line = connection.read_line_or(max_line_size, guests.bell(name), () => has_news(name))
+    line = until_closing(edit connection, (edit open) => {
+      open.read_line_or(max_line_size, guests.bell(name), () => has_news(name))
+    })
+
     if line is some(bytes) { return bytes.utf8_lossy() }
   }
 }
@@ -125,7 +146,7 @@ fn has_news(name: Name) -> Bool {
 }
 
 // The listener calls this whenever a connection ends, unless handle_connection returned normally.
-pub fn send_goodbye(socket: net.Conn, reason: listener.EndReason) {
+pub fn send_goodbye(socket: net.Conn, reason: EndReason) {
   match reason {
     :full => _ = Net.write(socket, "No vacancies. Please try later.\n")
     :draining => _ = Net.write(socket, "The hotel is closing. Goodbye.\n")

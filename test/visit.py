@@ -5,7 +5,9 @@ import random
 import socket
 import subprocess
 import time
-from concurrent.futures import ThreadPoolExecutor
+from concurrent.futures import ThreadPoolExecutor, wait
+from contextlib import contextmanager
+from itertools import cycle
 
 PORT = int(os.environ["PORT"])
 CAPACITY = 500
@@ -147,21 +149,49 @@ def round_and_round():
         guest.hang_up()
 
 
-def on_a_fresh_server(*visits):
-    server = subprocess.Popen(
-        [os.environ["PROGRAM"], "--listen", f"127.0.0.1:{PORT}"], stdout=subprocess.PIPE
-    )
+@contextmanager
+def fresh_server(stderr=None):
+    command = [os.environ["PROGRAM"], "--listen", f"127.0.0.1:{PORT}"]
+    server = subprocess.Popen(command, stdout=subprocess.PIPE, stderr=stderr)
     try:
         assert server.stdout.readline().startswith(b"listening")
+        yield server
+    finally:
+        server.kill()
+
+
+def on_a_fresh_server(*visits):
+    with fresh_server() as server:
         for visit in visits:
             visit()
         server.terminate()
         assert server.wait(10) == 0
-    finally:
-        server.kill()
+
+
+def closing_time_in_a_full_house():
+    """Some guests are idle, some have lines waiting, and some are partway through one."""
+    typed = [b"", b"unwedge\n" * 100, b"unwedge\n" * 4000, b"unwe", b"x" * 300]
+    with fresh_server(subprocess.PIPE) as server, ThreadPoolExecutor(CAPACITY) as pool:
+        guests = crowd(CAPACITY)
+        heard = [pool.submit(guest.lines.read) for guest in guests]
+        for guest, lines in zip(guests, cycle(typed)):
+            guest.socket.sendall(lines)
+        time.sleep(0.5)
+        started = time.monotonic()
+        server.terminate()
+        wait(heard)
+        assert time.monotonic() - started < 1
+        assert server.wait(10) == 0 and b"ran out" not in server.stderr.read()
+
+    for guest, everything in zip(guests, heard):
+        *replies, last = everything.result().split("\n\n")
+        assert set(replies) <= {"You're in the lobby. Type 'jobs', or 'take' one."}
+        assert last == "The hotel is closing. Goodbye.\n"
+        guest.hang_up()
 
 
 on_a_fresh_server(short_stay, flood_of_talk, full_house)
 on_a_fresh_server(calls_to_a_full_house)
 on_a_fresh_server(swaps_in_a_full_house)
 on_a_fresh_server(round_and_round)
+closing_time_in_a_full_house()
