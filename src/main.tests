@@ -276,6 +276,29 @@ test "a flood of lines is slowed, and none is lost" {
   })
 }
 
+// How many of Ann's lines are answered within that time. A scene's reads go on for 100 ms after a
+// reply, so this stops the server to get an exact count.
+fn answered_within(time: Duration, lines: Str) -> Int {
+  (replies, _) = tasks.all(
+    () => scenarios.write_bytes_until("Ann", lines, 20s, so_far => so_far.is_closed()),
+    () => {
+      wait(time)
+      send_sigterm()
+    },
+  )
+
+  replies.bytes().utf8_lossy().count("\n\n")
+}
+
+test "a guest who has been quiet has 50 lines answered at once, and the rest at ten a second" {
+  (time, answered) = each((50ms, 50), (150ms, 51), (2950ms, 79), (3050ms, 80))
+  with_server(() => {
+    check_in("Ann")
+    wait(7s)
+    expect answered_within(time, "unwedge\n".repeat(80)) == answered
+  })
+}
+
 test "a flood of lines that are too long is slowed" {
   with_server(() => {
     check_in("Ann")
