@@ -299,6 +299,23 @@ test "a guest who has been quiet has 50 lines answered at once, and the rest at 
   })
 }
 
+test "after any long pause, just 50 lines of any kind are answered at once, and then ten a second" {
+  var rng = random.new(each(0..8))
+  has_name = each(false, true)
+  var kinds: List<Text> = ["Bo", "give up", "p nn", "say hi", "no such thing"]
+  if has_name { kinds.push("x".repeat(257)) }  // As a name, it would end the connection.
+  lines = List.filled_by(100, _ => "{kinds[rng.below(kinds.size)]}\n")
+  with_server(() => {
+    check_in("Bo")
+    if has_name { check_in("Ann") } else { _ = receive("Ann") }
+    _ = write_bytes("Ann", lines.last_items(rng.below(5)).join(""), 1s)
+    wait(6s + rng.below(60_000) * 1ms)
+    _ = receive("Ann")
+    tenths = rng.below(40)
+    expect answered_within(tenths * 100ms + 50ms, lines.join("")) == 50 + tenths
+  })
+}
+
 test "a flood of lines that are too long is slowed" {
   with_server(() => {
     check_in("Ann")
