@@ -42,13 +42,14 @@ pub fn handle_connection(edit connection: Connection) {
   stay = check_in(edit connection, edit allowance) else return
   reply(edit connection, "Welcome, {stay.name}. {introduction}")
   loop {
-    keep_pace(edit connection, edit allowance)
     line = next_line(edit connection, stay.name) catch :too_long {
       until_closing(edit connection, (edit open) => open.skip_line())
+      keep_pace(edit connection, edit allowance)
       reply(edit connection, "A line can have {max_line_size} bytes at most.")
       continue
     }
 
+    keep_pace(edit connection, edit allowance)
     command = commands.parse(line) else {
       reply(edit connection, "I beg your pardon? Type 'help' for the commands.")
       continue
@@ -70,6 +71,7 @@ fn first_allowance(now: MonotonicTime) -> Bucket {
   allowance
 }
 
+// Call this once a line has arrived. If it were paid for ahead, it would add to a saved burst.
 fn keep_pace(edit connection: Connection, edit allowance: Bucket) {
   while allowance.try_take(pace, Clock.monotonic()) is :wait(delay) {
     until_closing(edit connection, _ => {
@@ -103,8 +105,8 @@ fn reply(edit connection: Connection, text: Str) { connection.send("{text}\n\n")
 fn check_in(edit connection: Connection, edit allowance: Bucket) -> Stay? {
   reply(edit connection, "This is the Revolving Door Hotel. What name, please?")
   loop {
-    keep_pace(edit connection, edit allowance)
     line = until_closing(edit connection, (edit open) => open.read_line(max_line_size))
+    keep_pace(edit connection, edit allowance)
     name = names.parse(line.utf8_lossy()) else {
       reply(edit connection, "A name is 1 to 16 letters from A to Z. What name, please?")
       continue
