@@ -13,6 +13,35 @@ spec fn Hotel.is_on_row_8(self, name: Name) -> Bool {
   @floor.places.get(:guest(name))?.y == 7 or @floor.places.get(:suitcase(name))?.y == 7
 }
 
+pub spec fn Hotel.all_on_row_8_are_timed(self) -> Bool {
+  every name, errand in @errands {
+    if @is_on_row_8(name) { errand.on_row_8_since is not none }
+  }
+}
+
+// After one step, swap or turn, a minute goes on just if its guest still has something on row 8.
+spec fn Hotel.carries_minutes_into(self, next: Hotel) -> Bool {
+  every name, errand in next.errands {
+    errand.on_row_8_since == if next.is_on_row_8(name) { @on_row_8_since(name) } else { none }
+  }
+}
+
+spec fn Hotel.carries_minutes_through_steps(self, next: Hotel) -> Bool {
+  every name, errand in next.errands {
+    has_left = any Hotel.step(stepped, _, _) returned _ { not stepped.is_on_row_8(name) }
+    errand.on_row_8_since == if has_left { none } else { @on_row_8_since(name) }
+  }
+}
+
+// Each minute that's running either was before, or has only just started.
+pub spec fn Hotel.backdates_no_minute(self, started: MonotonicTime?, next: Hotel) -> Bool {
+  every name, errand in next.errands {
+    errand.on_row_8_since is none
+      or errand.on_row_8_since == started
+      or errand.on_row_8_since == @on_row_8_since(name)
+  }
+}
+
 pub spec fn Hotel.all_on_row_8_linger(self, now: MonotonicTime) -> Bool {
   every name: Name {
     if @is_on_row_8(name) { @is_lingering(name, now) }

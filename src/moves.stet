@@ -37,6 +37,10 @@ pub fn Hotel.go(edit self, name: Name, path: [Direction]) -> Report {
   // A waiting suitcase isn't delivered, and nobody gets a share in it, unless a step readies it.
   claim (old self).owes_it_to_steps(result.events, self)
 
+  // A minute lasts through the path just if no step leaves its guest with nothing on row 8.
+  claim (old self).carries_minutes_through_steps(self)
+  claim (old self).backdates_no_minute(none, self)
+
   // It takes the guest's steps in order, and stops early for no other reason.
   claim before Hotel.step(_, walker, direction) {
     walker == name and path.get(Hotel.step.calls.size) == direction and Hotel.step never failed
@@ -55,6 +59,7 @@ pub fn Hotel.go(edit self, name: Name, path: [Direction]) -> Report {
     invariant (old self).accounts_for_jobs(events, self)
     invariant (old self).accounts_for_shares(name, events, self)
     invariant (old self).owes_it_to_steps(events, self)
+    invariant (old self).carries_minutes_through_steps(self)
     invariant every other: Name {
       if @is_waiting(other) { (old self).is_waiting(other) }
     }
@@ -81,6 +86,7 @@ fn Hotel.step(edit self, name: Name, direction: Direction) -> List<Event> fails 
   claim if fails { identical(@floor, old @floor) }
   claim if fails Stop(stop) { (old self).stops_step(name, direction, stop) }
   claim if succeeds { (old self).steps_into(name, direction, @floor) }
+  claim (old self).carries_minutes_into(self)
   claim every other: Name { @job_of(other) == (old self).job_of(other) }
   claim if succeeds {
     every event in result { not is_payment(event) }
@@ -129,6 +135,7 @@ fn Hotel.push(edit self, name: Name, side: Side) -> List<Event> fails Stop {
   claim if fails { identical(@floor, old @floor) }
   claim if fails Stop(stop) { (old self).stops_push(name, side, stop) }
   claim if succeeds { (old self).is_pushed_into(name, side, @floor) }
+  claim (old self).carries_minutes_into(self)
   claim every other: Name { @job_of(other) == (old self).job_of(other) }
   claim if succeeds {
     every event in result { not is_payment(event) }
@@ -219,6 +226,7 @@ pub fn Hotel.run_motors(edit self) -> List<Event> {
   claim if (old self).nobody_is_at_their_room() { @nobody_is_at_their_room() }
   claim (old self).accounts_for_jobs(result, self)
   claim (old self).accounts_for_shares(none, result, self)
+  claim (old self).backdates_no_minute(none, self)
 
   // A motor neither readies a grand suitcase nor delivers one that's waiting.
   claim (old self).readies_nothing(self)
@@ -256,6 +264,7 @@ fn Hotel.turn(edit self, turn: Turn, pusher: Name?) -> List<Event> fails Jam {
   claim if fails { identical(self, old self) }
   claim if fails Jam(jam) { @floor.is_real(turn, jam) }
   claim if succeeds { (old @floor).turns_into(turn, @floor) }
+  claim (old self).carries_minutes_into(self)
   claim every other: Name { @job_of(other) == (old self).job_of(other) }
   claim if succeeds {
     every event in result { not is_payment(event) }

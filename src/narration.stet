@@ -75,8 +75,28 @@ pub fn concerns(event: Event) -> Name? {
 
 // A path can carry someone hundreds of times, and only where it leaves them is news.
 pub fn without_earlier_rides(events: [Event]) -> List<Event> {
+  claim never panics
+  claim every event in result { events.has(event) }
+
+  // Of each thing's rides, just the last is left. All the other events are too, in order.
+  claim every thing: Thing {
+    rides_of(result, thing) == rides_of(events, thing).last_items(1)
+  }
+
+  claim all_but_rides(result) == all_but_rides(events)
+
   var news = List<Event>()
   for at, event in events {
+    invariant every kept in news { events.has(kept) }
+    invariant all_but_rides(news) == all_but_rides(events[..at])
+    invariant every thing: Thing {
+      if events[at..].any(later => carries(later, thing)) {
+        rides_of(news, thing).is_empty()
+      } else {
+        rides_of(news, thing) == rides_of(events[..at], thing).last_items(1)
+      }
+    }
+
     if event is :carried(_, thing, _) and events[at + 1..].any(later => carries(later, thing)) {
       continue
     }
@@ -89,6 +109,14 @@ pub fn without_earlier_rides(events: [Event]) -> List<Event> {
 
 fn carries(event: Event, thing: Thing) -> Bool {
   event is :carried(_, carried, _) and carried == thing
+}
+
+spec fn rides_of(events: [Event], thing: Thing) -> [Event] {
+  events.filter(event => event is :carried(_, rider, _) and rider == thing)
+}
+
+spec fn all_but_rides(events: [Event]) -> [Event] {
+  events.filter(event => event is not :carried(_, _, _))
 }
 
 // Only the guest whom it concerns reads of such an event, whoever caused it.

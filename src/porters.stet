@@ -6,6 +6,17 @@ const patience = 60s
 
 // Each step, swap or turn stops the minute of those whom it leaves with nothing on row 8.
 fn stop_minutes(edit errands: Map<Name, Errand>, moved: Floor) {
+  claim never panics
+  claim every name: Name { errands.has(name) == (old errands).has(name) }
+  claim every name, was in old errands {
+    errands.get(name)
+      == if has_a_thing_on_row_8(moved, name) {
+        was
+      } else {
+        Errand { ..was, on_row_8_since: none }
+      }
+  }
+
   for name, edit errand in errands {
     if errand.on_row_8_since is not none and not has_a_thing_on_row_8(moved, name) {
       errand.on_row_8_since = none
@@ -16,6 +27,14 @@ fn stop_minutes(edit errands: Map<Name, Errand>, moved: Floor) {
 // Starts the minute of those who have come onto row 8. Moves take no time, so they needn't know it,
 // and this follows a whole path, a swap or a beat of the motors.
 pub fn Hotel.start_minutes(edit self, now: MonotonicTime) {
+  claim never panics
+  claim identical(@floor, old @floor)
+  claim every name: Name { @errands.has(name) == (old @errands).has(name) }
+  claim every name, was in old @errands {
+    is_new = was.on_row_8_since is none and @is_on_row_8(name)
+    @errands.get(name) == if is_new { Errand { ..was, on_row_8_since: now } } else { was }
+  }
+
   for name, edit errand in @errands {
     if errand.on_row_8_since is none and has_a_thing_on_row_8(@floor, name) {
       errand.on_row_8_since = now
@@ -24,8 +43,8 @@ pub fn Hotel.start_minutes(edit self, now: MonotonicTime) {
 }
 
 fn has_a_thing_on_row_8(seen: Floor, name: Name) -> Bool {
-  seen.places[:guest(name)].y == grid.height - 1
-    or seen.places[:suitcase(name)].y == grid.height - 1
+  seen.places.get(:guest(name))?.y == grid.height - 1
+    or seen.places.get(:suitcase(name))?.y == grid.height - 1
 }
 
 fn Errand.has_lingered(self, now: MonotonicTime) -> Bool {

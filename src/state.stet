@@ -19,6 +19,8 @@ pub shared port Shared = SharedState<State>
 pub type State { pub readonly guests: Guests = Guests(), hotel: Hotel, board: Board }
   // Whatever brought a guest and their suitcase to the room, the delivery has been noticed.
   claim @hotel.nobody_is_at_their_room()
+  // Whatever brought a guest or their suitcase onto row 8, their minute has started.
+  claim @hotel.all_on_row_8_are_timed()
   // Whoever has a job or is due a share is checked in, so a newcomer to a name inherits neither.
   claim every name: Name { @hotel.is_in_lobby(name) or @guests.has(name) }
   claim every courier: Name {
@@ -73,6 +75,7 @@ fn State.run(edit self, edit tx: Tx, name: Name, command: Command, now: Monotoni
   }
 
   claim if command is :take_job(_) { (old @hotel).only_makes_way(name, now, @hotel) }
+  claim (old @hotel).backdates_no_minute(now, @hotel)
   claim if command is :say(_) { @guests.has_only_heard_talk_since(old @guests) }
 
   // A job that's given up, or that a porter ends, pays nothing and costs nothing.
@@ -117,6 +120,7 @@ fn State.act(edit self, edit tx: Tx, name: Name, action: Action, now: MonotonicT
       and every other: Name { @hotel.job_of(other) == (old @hotel).job_of(other) }
   }
 
+  claim (old @hotel).backdates_no_minute(now, @hotel)
   claim if action is :preview(_) { identical(self, old self) and identical(tx, old tx) }
 
   // From the lobby, a path or a swap pays nothing.
@@ -158,6 +162,7 @@ fn State.act(edit self, edit tx: Tx, name: Name, action: Action, now: MonotonicT
 
 fn State.go(edit self, edit tx: Tx, name: Name, path: [Direction], now: MonotonicTime) -> Text {
   claim (old self).pays_for_finished_jobs(name, self)
+  claim (old @hotel).backdates_no_minute(now, @hotel)
   claim (old self).preview(name, path)
     == "If you did that now:\n{result}\nThat was a preview. Nothing has moved."
 
@@ -193,6 +198,7 @@ fn State.swap(
 ) -> Text {
   proved require not @hotel.is_in_lobby(name)
   claim (old self).pays_for_finished_jobs(none, self) and (old @hotel).readies_nothing(@hotel)
+  claim (old @hotel).backdates_no_minute(now, @hotel)
 
   // A swap that's refused changes nothing, and the reply says why.
   claim every why: SwapRefusal {
@@ -215,6 +221,7 @@ fn State.swap(
 
 pub fn State.run_motors(edit self, edit tx: Tx, now: MonotonicTime) {
   claim (old self).pays_for_finished_jobs(none, self)
+  claim (old @hotel).backdates_no_minute(now, @hotel)
 
   events = @hotel.run_motors()
   @hotel.start_minutes(now)
@@ -316,6 +323,7 @@ fn State.take_job(edit self, edit tx: Tx, name: Name, choice: Choice, now: Monot
   proved require @guests.has(name)
   claim @guests.has_same_earnings(old @guests) and (old @hotel).readies_nothing(@hotel)
   claim (old @hotel).only_makes_way(name, now, @hotel)
+  claim (old @hotel).backdates_no_minute(now, @hotel)
 
   // A guest in the lobby gets the job that they ask for, and those who linger can't prevent it.
   spec can_get_in = (old @hotel).has_a_way_in() or (old @hotel).all_on_row_8_linger(now)

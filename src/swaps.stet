@@ -14,6 +14,7 @@ pub fn Hotel.swap(edit self, name: Name, direction: Direction) -> List<Event> fa
     any Hotel.deliver(delivered) returned _ { identical(self, delivered) }
   }
 
+  claim (old self).carries_minutes_into(self)
   claim if succeeds { @nobody_is_at_their_room() }
   claim if succeeds { (old self).accounts_for_jobs(result, self) }
   claim if succeeds { (old self).accounts_for_shares(none, result, self) }
