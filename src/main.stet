@@ -21,6 +21,9 @@ data Options is cli.Cli {
 claim never uses floor.Floor.new except [state.new, state.State.tidy_if_empty]
 claim never uses floor.Floor.put except [floor.Floor.new, hotel.Hotel.enter]
 claim never uses floor.Floor.walk except [hotel.Hotel.step]
+claim never uses floor.Floor.swap except [hotel.Hotel.change_places]
+claim never uses hotel.Hotel.change_places except [hotel.Hotel.swap]
+claim never uses hotel.Hotel.swap except [state.State.swap]
 claim never uses floor.Floor.turn except [hotel.Hotel.turn]
 claim never uses hotel.Hotel.turn except [hotel.Hotel.step, hotel.Hotel.run_motors]
 

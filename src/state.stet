@@ -76,6 +76,7 @@ fn State.run(edit self, edit tx: Tx, name: Name, command: Command, now: Monotoni
 
   claim if command is :take_job(_) { (old @hotel).only_makes_way(name, now, @hotel) }
   claim (old @hotel).backdates_no_minute(now, @hotel)
+  claim if command is not :act(:swap(_)) { State.swap never called }
   claim if command is :say(_) { @guests.has_only_heard_talk_since(old @guests) }
 
   // A job that's given up, or that a porter ends, pays nothing and costs nothing.
