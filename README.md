@@ -82,17 +82,19 @@ the last time, and likewise for your suitcase.
 Proved, for any layout of doors and any crowd:
 - **Squares.** Two guests or pieces of luggage are never on the same square. A step, a swap or a turn never takes anything through a wing, or makes it appear or vanish.
 - **Steps.** A step that meets no wing moves you, and at most your own suitcase or a trunk that you step into. Only the outside wall, another guest or their suitcase can stop it. A path is followed in order, until it ends, a step is stopped or you deliver.
-- **Swaps.** You change places with the other guest, or their suitcase, on that side. That moves nothing else, and changes no door, wedge or towing, though a delivery may follow. A swap is refused exactly when there's no such guest or suitcase, or a wing is between you. Then nothing changes, nobody is sent news, and the reason that you're given is true.
+- **Swaps.** You change places with the other guest, or their suitcase, on that side. That moves nothing else, and changes no door, wedge or towing, though a delivery may follow. A swap is refused exactly when there's no such guest or suitcase, or a wing is between you. Then nothing changes, nobody is sent news, and the reason that you're given is true. No other command makes a swap.
 - **Pushes.** A push with nothing in its way turns that door the way that you pushed it, and takes you along. A heavy door needs a second guest shoving the same way, and a door with a motor can't be pushed. You only lean on a wing that's beside you. You stop when it turns, or when you try another step, are swept away, are moved by a swap or leave.
 - **Turns.** A turn moves every door of its group and no other, or else it jams and no door, guest or luggage moves. It jams exactly when a wedge, a trunk or a collision is in its way, and the cause that it gives is really there. Each time the motors run, each is tried once, always the same way round.
 - **Wedges.** You have one wedge at most. Moving it, taking it back, having it kicked out or leaving disturbs nobody else's.
 - **Jobs.** The board always has one grand job and four ordinary ones. From the lobby you get the job that you ask for, unless every way in is crowded, and it then comes off the board. You and your suitcase are on the floor exactly when you have a job.
 - **Porters.** A `take` only ends your job if you're lingering, the newcomer had no way in, and they come in on a square that you or your suitcase had. Nobody's tips change. If everyone with anything on row 8 is lingering, you can take any job on the board from the lobby.
+- **Lingering.** Your minute is running exactly when you or your suitcase is on row 8. It lasts through a path or a swap unless that leaves neither of you there, even for one step. No command or motor starts it earlier than now. So you're only lingering after a whole minute there.
 - **Sweeps.** A grand suitcase starts out waiting. It stops waiting when a shove turns the heavy doors and they move it, and in no other way. Its helpers are just the other guests whose shove made that turn, and nobody is added later. Every helper is checked in, so a newcomer to a name inherits no share.
 - **Deliveries.** After each step, swap or motor's turn, whoever caused it, you deliver exactly when you've reached your room with a suitcase that isn't waiting. Each delivery pays out exactly its job's tip, once, and only to its guest and its helpers. An ordinary job has no helpers. No command or motor changes tips in any other way. Each helper's share is worked out as an equal part of a quarter, rounded down. That they're then paid that very sum is only tested.
 - **Giving up** always puts a checked-in guest in the lobby, and takes their suitcase and their wedge off the floor. It changes nobody's tips, and ends nobody else's job.
 - **Tidying** never happens while anyone is out on a job, and changes no tips or jobs.
 - **Talk,** including a call for a shove, never displaces news that's waiting for you, or uses any of the 16 KB for news of the game. A line of that news is queued for you whenever there's room, unless you've missed some and have yet to catch up. Counting the room that's left, and sending the news, are only tested. If you aren't reading, talk can still fill your connection, and you then miss any news of the game past those 16 KB.
+- **News of a path.** Of the times that it carries a guest or a suitcase, just the last is picked as news, along with all its other events, in order. Passing those on, and where a ride comes among the rest, are only tested.
 - **A preview** changes nothing, sends nobody news, and reads just as the move does if you make it before anything else changes.
 - **`news`** changes nothing.
 
@@ -110,7 +112,9 @@ Only tested:
 - That `drop` and `grab` stop and start towing.
 - That a wedge is named first among several causes of a jam.
 - That a porter sends back the fewest guests, and the earliest of equally few, and still acts when only some of those on row 8 are lingering.
+- That no other command starts your minute again.
 - The timing of the motors and of new jobs, and reading the clock for a porter.
+- That everyone gets whole replies and a prompt goodbye when the server is told to stop.
 - That an empty floor is put back as it began, and that a lone guest can then deliver an ordinary suitcase to every room. Until then, trunks can wall a room off.
 - That a guest is checked in for just as long as they're connected, races between guests, the limits on lines, pace and news, and 500 guests at once.
 

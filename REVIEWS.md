@@ -36,6 +36,7 @@ Tried on the built server:
 **No bug was found.**
 
 ### For the owner to decide
+The owner has since decided this, and it has been mended.
 1. **A stranger's swap can cost a guest their job, with no time to react.** Ann types `take` and `wwnw`, so she's at d7 and her suitcase at e7, with nothing on row 8. A minute later Bo, Cy, Di, Ed and Flo `take`, and Gus's `take` is refused as crowded. Cy types `swap n`, which puts Ann's suitcase on e8. Gus's next `take` has a porter send Ann back at once, though she has blocked the way only for a moment, and not by choice. That follows the rules as they're written, since the minute counts from her `take`. It could count from when she or her suitcase came onto row 8.
 
 The owner has already accepted these three gaps. Each is still there:
@@ -57,6 +58,7 @@ Tried on the built server:
 - At a shutdown, a script with many lines still waiting has its connection reset, with no goodbye.
 
 ### For the owner to decide
+This has since been mended, as have the burst and the shutdown, and the last two questions are settled.
 1. **One line from a stranger can make a guest miss news, however promptly they read.** On a fresh server, before the motors first turn, Ann and then Bo `take`. Ann types `neeseeneenssenn`, and Bo types `neeeneeeene`, which brings both to door m5:n6. Bo then types `eswn` 64 times on one line, which carries Ann and her suitcase round and round. That's 18 KB of news at once, so she hears 455 of its 512 lines, and then "You missed some news." It follows the 16 KB rule, and `look` shows her where she is. But the gap that was accepted is for a guest who isn't reading. She could be told just where a path leaves her and her suitcase.
 
 The second review's question about swaps and porters is still open, as is the one in NOTES.md.
