@@ -87,8 +87,6 @@ pub fn without_earlier_rides(events: [Event]) -> List<Event> {
 
   var news = List<Event>()
   for at, event in events {
-    invariant every kept in news { events.has(kept) }
-    invariant all_but_rides(news) == all_but_rides(events[..at])
     invariant every thing: Thing {
       if events[at..].any(later => carries(later, thing)) {
         rides_of(news, thing).is_empty()

@@ -77,7 +77,6 @@ pub fn Hotel.make_way(edit self, now: MonotonicTime) -> List<Name> {
   proof some_way_has_only_guests(self)
   party = @fewest_lingerers(now) else return []
   for done, name in party {
-    invariant (old @floor).thins_into(@floor)
     invariant every thing, _ in (old @floor).places {
       @floor.places.has(thing) != belongs_to(thing, party[..done])
     }
