@@ -9,20 +9,15 @@ const tidy_period = 2m
 
 pub fn run() {
   _ = tasks.all(
-    () => repeat(motor_period, (state, tx, now) => state.run_motors(edit tx, now)),
-    () => repeat(job_period, (state, tx, _) => state.replace_oldest_job(edit tx)),
-    () => repeat(tidy_period, (state, _, _) => state.tidy_if_empty()),
+    () => repeat(motor_period, (state, tx) => state.run_motors(edit tx, Clock.monotonic())),
+    () => repeat(job_period, State.replace_oldest_job),
+    () => repeat(tidy_period, (state, _) => state.tidy_if_empty()),
   )
 }
 
-fn repeat(period: Duration, change: pure fn(edit State, edit Tx, MonotonicTime)) {
+fn repeat(period: Duration, change: nonblocking fn(edit State, edit Tx)) {
   while tasks.sleep(period) is :woke {
-    tasks.isolated(
-      () => shared_state.change(
-        Shared,
-        (state, tx) => change(edit state, edit tx, Clock.monotonic()),
-      )
-    ) catch why {
+    tasks.isolated(() => shared_state.change(Shared, change)) catch why {
       Log.line("the clockwork missed a beat: {why}")
     }
   }
