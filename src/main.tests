@@ -22,6 +22,11 @@ fn receive(connection: Str) -> Text {
   write_bytes(connection, "", 200ms).bytes().utf8_lossy().trim_end()
 }
 
+// Returns the lines of the reply, without any news that came with it.
+fn ask(name: Str, line: Str) -> List<Text> {
+  send(name, line).lines().filter(heard => not heard.starts_with("* ")).map(heard => Text(heard))
+}
+
 fn check_in(name: Str) {
   expect receive(name).ends_with("What name, please?")
   expect send(name, name).starts_with("Welcome, {name}.")
@@ -38,7 +43,7 @@ fn start_jobs(guests: [Str]) {
 test "a name belongs to one guest until they leave" {
   with_server(() => {
     check_in("Ann")
-    expect send("other", "ann lee").contains("A name is 1 to 16 letters")
+    expect send("other", "ann lee").contains(not_a_name)
     expect send("other", "ANN") == "Ann is already staying here. What other name, please?"
     if each(true, false) {
       close("Ann")
@@ -72,7 +77,7 @@ test "a slip of the fingers doesn't end a stay" {
   with_server(() => {
     check_in("Ann")
     expect send("Ann", "dance").starts_with("I beg your pardon?")
-    expect send("Ann", "x".repeat(257)) == "A line can have 256 bytes at most."
+    expect send("Ann", "x".repeat(257)) == too_long
     expect send("Ann", "who\r").starts_with("Ann")
   })
 }
@@ -90,16 +95,14 @@ test "a silent guest is checked out after a quarter of an hour" {
 test "a shutdown says goodbye, and doesn't wait for an idle guest" {
   with_server(() => {
     check_in("Ann")
-    since = checkpoint()
-    send_sigterm()
-    expect since.exit_codes() == [0]
-    elapsed_ms = checkpoint().at - since.at
-    expect elapsed_ms < 1000
+    close_the_hotel()
     expect receive("Ann") == goodbye
   })
 }
 
 const goodbye = "The hotel is closing. Goodbye."
+const not_a_name = "A name is 1 to 16 letters from A to Z. What name, please?"
+const too_long = "A line can have 256 bytes at most."
 const in_the_lobby = "You're in the lobby. Type 'jobs', or 'take' one."
 
 // Stops the server, which has to end well within a second, and without a warning.
@@ -129,8 +132,8 @@ test "whatever a guest has sent, a shutdown gives whole replies and then a promp
   unfinished = "x".repeat(if has_name { each(0, 5, 300) } else { each(0, 5) })
   exchanges = List.filled_by(each(0, 3, 100), number => match (has_name, rng.below(3)) {
     (false, 0) => (Text("you"), Text(reserved_reply))
-    (false, _) => ("say hi", "A name is 1 to 16 letters from A to Z. What name, please?")
-    (true, 0) => ("x".repeat(257), "A line can have 256 bytes at most.")
+    (false, _) => ("say hi", not_a_name)
+    (true, 0) => ("x".repeat(257), too_long)
     (true, _) => ("say {number}", "You say: {number}")
   })
 
@@ -378,10 +381,7 @@ test "two guests meet at the heavy doors and shove together" {
 }
 
 // The map that the guest is shown, as a blueprint.
-fn look_around(name: Str) -> Text {
-  rows = send(name, "look").lines().filter(line => not line.starts_with("* "))
-  rows[1..].map(row => row[2..]).join("\n")
-}
+fn look_around(name: Str) -> Text { ask(name, "look")[1..].map(row => row[2..]).join("\n") }
 
 fn trunks_in(drawing: Str) -> Text {
   blueprint.find(drawing, '#').map(square => "{square}").join(" ")
@@ -461,7 +461,7 @@ const five_guests: List<Str> = ["Ann", "Bo", "Cy", "Di", "Ed"]
 
 // Where `who` says that everyone is, as in "Ann g8, Bo lobby".
 fn roll_call(asker: Str) -> Text {
-  lines = send(asker, "who").lines().filter(line => not line.starts_with("* "))
+  lines = ask(asker, "who")
   lines.map(line => line.cut(',').0.replace(" is at", "").replace(" is in the", "")).join(", ")
 }
 
@@ -603,7 +603,7 @@ test "newcomers who arrive at once each take a lingering guest's place, and not 
     wait(65s)
     replies = simulate(only: [], () => tasks.map(newcomers, name => send(name, "take")))
     expect replies.count(reply => reply.contains("Your suitcase is in tow")) == 5
-    expect replies.count(reply => reply.contains("Every way in from the lobby is crowded.")) == 1
+    expect replies.count(reply => reply.contains(crowded)) == 1
     for name in five_guests { expect receive(name).count("A porter shows you back") == 1 }
   })
 }
@@ -696,8 +696,7 @@ test "a reserved word isn't a name however it's typed, but the names nearest to 
 
 // The numbers of the jobs on the board, as in "1 2 3 4 5 (grand)".
 fn board_seen_by(name: Str) -> Text {
-  lines = send(name, "jobs").lines().filter(line => line.starts_with("Job "))
-  numbers = lines.map(line => {
+  numbers = ask(name, "jobs").map(line => {
     "{line.cut(':').0[4..]}{if line.contains("a grand suitcase") { " (grand)" } else { "" }}"
   })
 
@@ -815,7 +814,7 @@ fn bo_and_cy_shove() {
 
 // Everyone's tips, as in "Ann $21, Bo $7".
 fn tips_seen_by(name: Str) -> Text {
-  lines = send(name, "who").lines().filter(line => not line.starts_with("* "))
+  lines = ask(name, "who")
   lines.map(line => "{line.cut(' ').0} {line.split(' ').list().last_items(3)[0]}").join(", ")
 }
 
@@ -1020,7 +1019,7 @@ test "a swap leaves wedges and towing as they were" {
 
 test "a swap takes a job and one side, and has no preview" {
   with_neighbors("take", () => {
-    expect send("Cy", "swap w") == "You're in the lobby. Type 'jobs', or 'take' one."
+    expect send("Cy", "swap w") == in_the_lobby
     for line in ["swap", "swap ww", "swap Bo", "preview swap w"] {
       expect send("Ann", line) == "I beg your pardon? Type 'help' for the commands."
     }
