@@ -1,6 +1,6 @@
 // These tests run the real main on a simulated network and clock, so a wait takes no time and a
 // race can be repeated.
-import random
+import random { Rng }
 import tasks
 import server/scenarios { checkpoint, close, send_sigterm, wait, write_bytes }
 import ./blueprint
@@ -269,19 +269,18 @@ test "of two who step onto one square at once, one gets there" {
 }
 
 test "a flood of lines is slowed, and none is lost" {
+  (time, answered) = each((1050ms, 60), (5050ms, 100))
   with_server(() => {
     check_in("Ann")
     wait(5s)  // She saves up a whole burst.
-    early = send("Ann", "say hi\n".repeat(99) + "say hi").count("You say")
-    expect 50 <= early <= 65
-    wait(5s)
-    expect early + receive("Ann").count("You say") == 100
+    expect heard_within(time, "say hi\n".repeat(100))
+      == "You say: hi\n\n".repeat(answered) + "{goodbye}\n"
   })
 }
 
-// How many of Ann's lines are answered within that time. A scene's reads go on for 100 ms after a
-// reply, so this stops the server to get an exact count.
-fn answered_within(time: Duration, lines: Str) -> Int {
+// All that Ann is sent within that time of sending the lines. A scene's reads go on for 100 ms
+// after a reply, so this stops the server to get an exact answer.
+fn heard_within(time: Duration, lines: Str) -> Text {
   (replies, _) = tasks.all(
     () => scenarios.write_bytes_until("Ann", lines, 20s, so_far => so_far.is_closed()),
     () => {
@@ -290,7 +289,16 @@ fn answered_within(time: Duration, lines: Str) -> Int {
     },
   )
 
-  replies.bytes().utf8_lossy().count("\n\n")
+  replies.bytes().utf8_lossy()
+}
+
+fn answered_within(time: Duration, lines: Str) -> Int { heard_within(time, lines).count("\n\n") }
+
+// Returns a hundred lines of all kinds, each with its newline. The name Bo has to be taken.
+fn mixed_lines(edit rng: Rng, has_name: Bool) -> List<Text> {
+  var kinds: List<Text> = ["", "Bo", "give up", "take 1", "p nn", "say hi", "no such thing"]
+  if has_name { kinds.push("x".repeat(257)) }  // As a name, it would end the connection.
+  List.filled_by(100, _ => "{kinds[rng.below(kinds.size)]}\n")
 }
 
 test "a guest who has been quiet has 50 lines answered at once, and the rest at ten a second" {
@@ -305,9 +313,7 @@ test "a guest who has been quiet has 50 lines answered at once, and the rest at 
 test "after any long pause, just 50 lines of any kind are answered at once, and then ten a second" {
   var rng = random.new(each(0..8))
   has_name = each(false, true)
-  var kinds: List<Text> = ["Bo", "give up", "p nn", "say hi", "no such thing"]
-  if has_name { kinds.push("x".repeat(257)) }  // As a name, it would end the connection.
-  lines = List.filled_by(100, _ => "{kinds[rng.below(kinds.size)]}\n")
+  lines = mixed_lines(edit rng, has_name)
   with_server(() => {
     check_in("Bo")
     if has_name { check_in("Ann") } else { _ = receive("Ann") }
@@ -322,22 +328,23 @@ test "after any long pause, just 50 lines of any kind are answered at once, and 
 test "a flood of lines that are too long is slowed" {
   with_server(() => {
     check_in("Ann")
-    expect send("Ann", "{"x".repeat(257)}\n".repeat(100)).count("256 bytes at most") <= 65
+
+    // She has saved up two lines in the 200 ms that checking in takes.
+    expect heard_within(1050ms, "{"x".repeat(257)}\n".repeat(100))
+      == "{too_long}\n\n".repeat(12) + "{goodbye}\n"
   })
 }
 
 test "the pace holds for any mix of lines, with a name or without" {
   var rng = random.new(each(0..3))
   has_name = each(false, true)
-  var kinds: List<Text> = ["", "Bo", "give up", "take 1", "p nn", "say hi", "no such thing"]
-  if has_name { kinds.push("x".repeat(257)) }  // As a name, it would end the connection.
-  lines = List.filled_by(100, _ => kinds[rng.below(kinds.size)])
+  lines = mixed_lines(edit rng, has_name)
   with_server(() => {
     check_in("Bo")
     if has_name { check_in("Ann") } else { _ = receive("Ann") }
     wait(5s)  // She saves up a whole burst.
     since = checkpoint()
-    replies = scenarios.write_bytes_until("Ann", "{lines.join("\n")}\n", 20s, so_far => {
+    replies = scenarios.write_bytes_until("Ann", lines.join(""), 20s, so_far => {
       so_far.bytes().utf8_lossy().count("\n\n") == 100
     })
 
