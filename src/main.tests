@@ -1,7 +1,7 @@
-// These tests run the real main on a simulated network and clock, so a wait takes no time and a
-// race can be repeated.
+// A scene runs the real main on a simulated network and clock, so a wait takes no time and a race
+// can be repeated. scenes/ has a file of them for each topic, and these are the helpers that
+// several topics share.
 import random { Rng }
-import tasks
 import server/scenarios { checkpoint, close, send_sigterm, wait, write_bytes }
 import ./blueprint
 import ./grid { Direction }
@@ -9,58 +9,70 @@ import ./plan
 
 with scenarios
 
-fn with_server(scenario: fn()) {
+pub const goodbye = "The hotel is closing. Goodbye."
+pub const in_the_lobby = "You're in the lobby. Type 'jobs', or 'take' one."
+pub const not_a_name = "A name is 1 to 16 letters from A to Z. What name, please?"
+pub const reserved_reply = "That name is reserved. What other name, please?"
+pub const too_long = "A line can have 256 bytes at most."
+pub const waiting = "It has yet to be swept by a heavy door."
+
+pub fn with_server(scenario: fn()) {
   scenarios.run(main, settings: ["--listen", "127.0.0.1:8090"], scenario)
 }
 
 // Sends a line on the named connection, which stays open, and returns what arrives.
-fn send(connection: Str, line: Str) -> Text {
+pub fn send(connection: Str, line: Str) -> Text {
   write_bytes(connection, "{line}\n", 1s).bytes().utf8_lossy().trim_end()
 }
 
-fn receive(connection: Str) -> Text {
+pub fn receive(connection: Str) -> Text {
   write_bytes(connection, "", 200ms).bytes().utf8_lossy().trim_end()
 }
 
 // Returns the lines of the reply, without any news that came with it.
-fn ask(name: Str, line: Str) -> List<Text> {
+pub fn ask(name: Str, line: Str) -> List<Text> {
   send(name, line).lines().filter(heard => not heard.starts_with("* ")).map(heard => Text(heard))
 }
 
-fn check_in(name: Str) {
+pub fn check_in(name: Str) {
   expect receive(name).ends_with("What name, please?")
   expect send(name, name).starts_with("Welcome, {name}.")
 }
 
 // The first guest enters at g8, and the second at e8, each with a suitcase to the east.
-fn start_jobs(guests: [Str]) {
+pub fn start_jobs(guests: [Str]) {
   for name in guests {
     check_in(name)
     expect send(name, "take").contains("Your suitcase is in tow")
   }
 }
 
-test "a name belongs to one guest until they leave" {
-  with_server(() => {
-    check_in("Ann")
-    expect send("other", "ann lee").contains(not_a_name)
-    expect send("other", "ANN") == "Ann is already staying here. What other name, please?"
-    if each(true, false) {
-      close("Ann")
-    } else {
-      expect write_bytes("Ann", "quit\n", 1s).is_closed()
-    }
-
-    wait(1s)
-    expect send("other", "ann").starts_with("Welcome, Ann.")
-  })
+// Where `who` says that everyone is, as in "Ann g8, Bo lobby".
+pub fn roll_call(asker: Str) -> Text {
+  lines = ask(asker, "who")
+  lines.map(line => line.cut(',').0.replace(" is at", "").replace(" is in the", "")).join(", ")
 }
 
-test "of those who ask for one name at once, one gets it" {
-  with_server(() => {
-    replies = simulate(only: [], () => tasks.map_index(3, i => send("client-{i}", "Ann")))
-    expect replies.count(reply => reply.contains("Welcome, Ann.")) == 1
-  })
+// The map that the guest is shown, as a blueprint.
+pub fn look_around(name: Str) -> Text { ask(name, "look")[1..].map(row => row[2..]).join("\n") }
+
+// The guest's map without the motors' doors, which turn with nobody's help.
+pub fn layout_seen_by(name: Str) -> Text {
+  planned = plan.drawing.lines()
+  var layout = ""
+  for y, row in look_around(name).lines() {
+    for x, mark in row.char_list() {
+      is_on_a_motor = [-1, 0, 1].any(dy => {
+        [-3, -2, -1, 0, 1, 2, 3].any(dx => planned.get(y + dy)?.get(x + dx) == 'M')
+      })
+
+      layout.push_char(if is_on_a_motor { ' ' } else { mark })
+    }
+
+    layout.push('\n')
+  }
+
+  layout
 }
 
 test "guests hear each other" {
@@ -70,88 +82,6 @@ test "guests hear each other" {
     expect send("Ann", "say Mind the door") == "You say: Mind the door"
     expect receive("Bo") == "* Ann says: Mind the door"
     expect receive("Ann") == ""
-  })
-}
-
-test "a slip of the fingers doesn't end a stay" {
-  with_server(() => {
-    check_in("Ann")
-    expect send("Ann", "dance").starts_with("I beg your pardon?")
-    expect send("Ann", "x".repeat(257)) == too_long
-    expect send("Ann", "who\r").starts_with("Ann")
-  })
-}
-
-test "a silent guest is checked out after a quarter of an hour" {
-  with_server(() => {
-    check_in("Ann")
-    wait(14m)
-    expect not write_bytes("Ann", "", 1s).is_closed()
-    wait(2m)
-    expect receive("Ann").ends_with("You dozed off, and have been checked out.")
-  })
-}
-
-test "a shutdown says goodbye, and doesn't wait for an idle guest" {
-  with_server(() => {
-    check_in("Ann")
-    close_the_hotel()
-    expect receive("Ann") == goodbye
-  })
-}
-
-const goodbye = "The hotel is closing. Goodbye."
-const not_a_name = "A name is 1 to 16 letters from A to Z. What name, please?"
-const too_long = "A line can have 256 bytes at most."
-const in_the_lobby = "You're in the lobby. Type 'jobs', or 'take' one."
-
-// Stops the server, which has to end well within a second, and without a warning.
-fn close_the_hotel() {
-  since = checkpoint()
-  send_sigterm()
-  elapsed_ms = checkpoint().at - since.at
-  expect since.exit_codes() == [0] and elapsed_ms < 1000
-  expect not since.was_logged("ran out")
-}
-
-test "a shutdown says goodbye to a busy guest too, and drops the lines that are waiting" {
-  with_server(() => {
-    for name in ["Ann", "Bo"] { check_in(name) }
-    early = write_bytes("Bo", "unwedge\n".repeat(100), 400ms).bytes().utf8_lossy()
-    close_the_hotel()
-    heard = early + receive("Bo")
-    answered = heard.count(in_the_lobby)
-    expect 0 < answered < 20 and heard == "{in_the_lobby}\n\n".repeat(answered) + goodbye
-    expect receive("Ann") == goodbye
-  })
-}
-
-test "whatever a guest has sent, a shutdown gives whole replies and then a prompt goodbye" {
-  var rng = random.new(each(0..3))
-  has_name = each(true, false)
-  unfinished = "x".repeat(if has_name { each(0, 5, 300) } else { each(0, 5) })
-  exchanges = List.filled_by(each(0, 3, 100), number => match (has_name, rng.below(3)) {
-    (false, 0) => (Text("you"), Text(reserved_reply))
-    (false, _) => ("say hi", not_a_name)
-    (true, 0) => ("x".repeat(257), too_long)
-    (true, _) => ("say {number}", "You say: {number}")
-  })
-
-  with_server(() => {
-    check_in("Ann")
-    if has_name { check_in("Bo") } else { _ = receive("Bo") }
-    wait(rng.below(6000) * 1ms)  // He may save up a burst.
-    typed = exchanges.map(((line, _)) => "{line}\n").join("") + unfinished
-    early = write_bytes("Bo", typed, (1 + rng.below(500)) * 1ms).bytes().utf8_lossy()
-    close_the_hotel()
-
-    heard = early + receive("Bo")
-    replies = exchanges[..heard.count("\n\n")].map(((_, reply)) => reply)
-    expect heard == (replies + [goodbye]).join("\n\n")
-
-    // Nothing was carried out without its reply.
-    talk = replies.filter_map(reply => reply.strip_prefix("You say: ").map(n => "* Bo says: {n}"))
-    expect receive("Ann") == (talk + [goodbye]).join("\n")
   })
 }
 
@@ -214,18 +144,6 @@ test "a jam against a trunk names the door and the trunk's square" {
     reply = send("Bo", "nn")
     expect reply.lines().has("Jammed! Door d6:e7 can't shift the trunk at e6.")
     expect reply.contains("You're at e7.")
-  })
-}
-
-test "a dropped connection leaves nothing on the floor" {
-  with_server(() => {
-    check_in("Bo")
-    start_jobs(["Ann"])
-    _ = send("Ann", "wedge n")
-    expect ["Ann", "[A]", "X"].all(mark => send("Bo", "look").contains(mark))
-    close("Ann")
-    wait(1s)
-    expect not ["Ann", "[A]", "X"].any(mark => send("Bo", "look").contains(mark))
   })
 }
 
@@ -387,9 +305,6 @@ test "two guests meet at the heavy doors and shove together" {
   })
 }
 
-// The map that the guest is shown, as a blueprint.
-fn look_around(name: Str) -> Text { ask(name, "look")[1..].map(row => row[2..]).join("\n") }
-
 fn trunks_in(drawing: Str) -> Text {
   blueprint.find(drawing, '#').map(square => "{square}").join(" ")
 }
@@ -414,25 +329,6 @@ test "a guest can't leave rooms walled off for good" {
     wait(2m)
     expect trunks_in(look_around("Bo")) == "c3 k3 e6"
   })
-}
-
-// The guest's map without the motors' doors, which turn with nobody's help.
-fn layout_seen_by(name: Str) -> Text {
-  planned = plan.drawing.lines()
-  var layout = ""
-  for y, row in look_around(name).lines() {
-    for x, mark in row.char_list() {
-      is_on_a_motor = [-1, 0, 1].any(dy => {
-        [-3, -2, -1, 0, 1, 2, 3].any(dx => planned.get(y + dy)?.get(x + dx) == 'M')
-      })
-
-      layout.push_char(if is_on_a_motor { ' ' } else { mark })
-    }
-
-    layout.push('\n')
-  }
-
-  layout
 }
 
 // state.tests shows that every room can be reached in that layout.
@@ -465,13 +361,6 @@ test "the floor isn't tidied around a guest" {
 }
 
 const five_guests: List<Str> = ["Ann", "Bo", "Cy", "Di", "Ed"]
-
-// Where `who` says that everyone is, as in "Ann g8, Bo lobby".
-fn roll_call(asker: Str) -> Text {
-  lines = ask(asker, "who")
-  lines.map(line => line.cut(',').0.replace(" is at", "").replace(" is in the", "")).join(", ")
-}
-
 const crowded = "Every way in from the lobby is crowded. Try again in a moment."
 
 test "five guests who stand still only shut a sixth out for a minute" {
@@ -662,45 +551,6 @@ test "`news` gets the same reply in the lobby, and doesn't end a lean" {
   })
 }
 
-const reserved_reply = "That name is reserved. What other name, please?"
-
-test "nobody is called You, Your, Help or Quit" {
-  with_server(() => {
-    _ = receive("Young")
-    for name in ["you", "YOUR", "help"] { expect send("Young", name) == reserved_reply }
-    expect send("Young", "Young").starts_with("Welcome, Young.")
-
-    _ = receive("other")
-    farewell = write_bytes("other", "quit\n", 1s)
-    expect farewell.bytes().utf8_lossy() == "Do come round again.\n\n" and farewell.is_closed()
-    expect send("Young", "who") == "Young is in the lobby, with $0 in tips."
-  })
-}
-
-// The word in every mix of capital and small letters.
-fn spellings(word: Str) -> List<Text> {
-  if word.is_empty() { return [""] }
-  spellings(word[1..]).flat_map(rest => ["{word[..1]}{rest}", "{word[..1].upper_ascii()}{rest}"])
-}
-
-test "a reserved word isn't a name however it's typed, but the names nearest to it are" {
-  word = each("you", "your", "help", "quit")
-  with_server(() => {
-    for typed in spellings(word) + [" {word}\t\r"] {
-      _ = receive("caller")
-      reply = write_bytes("caller", "{typed}\n", 1s)
-      expect reply.bytes().utf8_lossy().trim_end()
-        == if word == "quit" { "Do come round again." } else { reserved_reply }
-      expect reply.is_closed() == (word == "quit")
-      close("caller")
-    }
-
-    for name in ["{word}s", "a{word}", "{word[..2]}"] {
-      expect send(name, name).contains("Welcome, ")
-    }
-  })
-}
-
 // The numbers of the jobs on the board, as in "1 2 3 4 5 (grand)".
 fn board_seen_by(name: Str) -> Text {
   numbers = ask(name, "jobs").map(line => {
@@ -751,7 +601,6 @@ fn with_grand_job(scenario: fn()) {
   })
 }
 
-const waiting = "It has yet to be swept by a heavy door."
 const ready = "Your grand suitcase is ready for its room."
 const calls = "You call for a shove."
 const earns_a_share = "Your shove earns you a share of Ann's tip."
