@@ -1,8 +1,8 @@
 // A scene runs the real main on a simulated network and clock, so a wait takes no time and a race
 // can be repeated. scenes/ has a file of them for each topic, and these are the helpers that
 // several topics share.
-import random { Rng }
-import server/scenarios { checkpoint, close, send_sigterm, wait, write_bytes }
+import random
+import server/scenarios { close, wait, write_bytes }
 import ./blueprint
 import ./grid { Direction }
 import ./plan
@@ -75,42 +75,6 @@ pub fn layout_seen_by(name: Str) -> Text {
   layout
 }
 
-test "guests hear each other" {
-  with_server(() => {
-    check_in("Ann")
-    check_in("Bo")
-    expect send("Ann", "say Mind the door") == "You say: Mind the door"
-    expect receive("Bo") == "* Ann says: Mind the door"
-    expect receive("Ann") == ""
-  })
-}
-
-test "taking a job posts another, and giving it up leads back to the lobby" {
-  with_server(() => {
-    check_in("Ann")
-    check_in("Bo")
-    expect send("Ann", "take 2").contains("Job 2: a suitcase of")
-    expect receive("Bo").starts_with("* New on the board! Job 6:")
-    expect send("Ann", "take 3").starts_with("You have a job already.")
-    board = send("Bo", "jobs")
-    expect board.lines().map(line => line[4..5]) == ["1", "3", "4", "5", "6"]
-
-    expect send("Ann", "give up").contains("back to the lobby")
-    expect send("Ann", "give up") == "You're in the lobby already."
-    expect send("Ann", "take").contains("Job 1:")
-  })
-}
-
-test "of those who reach for one job at once, one gets it" {
-  with_server(() => {
-    guests = ["Ann", "Bo", "Cy"]
-    for name in guests { check_in(name) }
-    replies = simulate(only: [], () => tasks.map(guests, name => send(name, "take 3")))
-    expect replies.count(reply => reply.contains("Job 3:")) == 1
-    expect replies.count(reply => reply.contains("That job isn't on the board.")) == 2
-  })
-}
-
 test "a preview shows the move without making it, or troubling anyone" {
   with_server(() => {
     start_jobs(["Ann", "Bo"])
@@ -165,15 +129,6 @@ test "a motor carries a guest every five seconds, unless it's wedged" {
   })
 }
 
-test "the lobby posts jobs even when nobody takes one" {
-  with_server(() => {
-    check_in("Ann")
-    wait(2m)
-    expect receive("Ann").starts_with("* New on the board! Job 6:")
-    expect send("Ann", "take 1").starts_with("That job isn't on the board.")
-  })
-}
-
 test "of two who step onto one square at once, one gets there" {
   with_server(() => {
     start_jobs(["Ann", "Bo"])
@@ -183,112 +138,6 @@ test "of two who step onto one square at once, one gets there" {
     replies = simulate(only: [], () => tasks.map(moves, ((name, step)) => send(name, step)))
     expect replies.count(reply => reply.contains("You're at d7.")) == 1
     expect replies.count(reply => reply.contains("You bump into")) == 1
-  })
-}
-
-test "a flood of lines is slowed, and none is lost" {
-  (time, answered) = each((1050ms, 60), (5050ms, 100))
-  with_server(() => {
-    check_in("Ann")
-    wait(5s)  // She saves up a whole burst.
-    expect heard_within(time, "say hi\n".repeat(100))
-      == "You say: hi\n\n".repeat(answered) + "{goodbye}\n"
-  })
-}
-
-// All that Ann is sent within that time of sending the lines. A scene's reads go on for 100 ms
-// after a reply, so this stops the server to get an exact answer.
-fn heard_within(time: Duration, lines: Str) -> Text {
-  (replies, _) = tasks.all(
-    () => scenarios.write_bytes_until("Ann", lines, 20s, so_far => so_far.is_closed()),
-    () => {
-      wait(time)
-      send_sigterm()
-    },
-  )
-
-  replies.bytes().utf8_lossy()
-}
-
-fn answered_within(time: Duration, lines: Str) -> Int { heard_within(time, lines).count("\n\n") }
-
-// Returns a hundred lines of all kinds, each with its newline. The name Bo has to be taken.
-fn mixed_lines(edit rng: Rng, has_name: Bool) -> List<Text> {
-  var kinds: List<Text> = ["", "Bo", "give up", "take 1", "p nn", "say hi", "no such thing"]
-  if has_name { kinds.push("x".repeat(257)) }  // As a name, it would end the connection.
-  List.filled_by(100, _ => "{kinds[rng.below(kinds.size)]}\n")
-}
-
-test "a guest who has been quiet has 50 lines answered at once, and the rest at ten a second" {
-  (time, answered) = each((50ms, 50), (150ms, 51), (2950ms, 79), (3050ms, 80))
-  with_server(() => {
-    check_in("Ann")
-    wait(7s)
-    expect answered_within(time, "unwedge\n".repeat(80)) == answered
-  })
-}
-
-test "after any long pause, just 50 lines of any kind are answered at once, and then ten a second" {
-  var rng = random.new(each(0..8))
-  has_name = each(false, true)
-  lines = mixed_lines(edit rng, has_name)
-  with_server(() => {
-    check_in("Bo")
-    if has_name { check_in("Ann") } else { _ = receive("Ann") }
-    _ = write_bytes("Ann", lines.last_items(rng.below(5)).join(""), 1s)
-    wait(6s + rng.below(60_000) * 1ms)
-    _ = receive("Ann")
-    tenths = rng.below(40)
-    expect answered_within(tenths * 100ms + 50ms, lines.join("")) == 50 + tenths
-  })
-}
-
-test "a flood of lines that are too long is slowed" {
-  with_server(() => {
-    check_in("Ann")
-
-    // She has saved up two lines in the 200 ms that checking in takes.
-    expect heard_within(1050ms, "{"x".repeat(257)}\n".repeat(100))
-      == "{too_long}\n\n".repeat(12) + "{goodbye}\n"
-  })
-}
-
-test "the pace holds for any mix of lines, with a name or without" {
-  var rng = random.new(each(0..3))
-  has_name = each(false, true)
-  lines = mixed_lines(edit rng, has_name)
-  with_server(() => {
-    check_in("Bo")
-    if has_name { check_in("Ann") } else { _ = receive("Ann") }
-    wait(5s)  // She saves up a whole burst.
-    since = checkpoint()
-    replies = scenarios.write_bytes_until("Ann", lines.join(""), 20s, so_far => {
-      so_far.bytes().utf8_lossy().count("\n\n") == 100
-    })
-
-    expect replies.bytes().utf8_lossy().count("\n\n") == 100
-    elapsed_ms = checkpoint().at - since.at
-    expect elapsed_ms >= 5000
-  })
-}
-
-test "a guest can't drown out the others by reconnecting" {
-  lines_per_visit = each(1, 10, 48, 70)
-  aliases = each(["Bo", "Bo"], ["Bo", "Cy"])
-  visits = 100.ceil_div(lines_per_visit)
-  with_server(() => {
-    check_in("Ann")
-    since = checkpoint()
-    for visit in 0..visits {
-      lines = "{aliases[visit % 2]}\n{"say hi\n".repeat(lines_per_visit)}quit\n"
-      _ = scenarios.write_bytes_until("script", lines, 20s, so_far => so_far.is_closed())
-      close("script")
-    }
-
-    elapsed_ms = checkpoint().at - since.at
-    heard = receive("Ann").count("says: hi")
-    expect heard == visits * lines_per_visit
-    expect heard <= 50 + elapsed_ms / 100
   })
 }
 
@@ -501,84 +350,6 @@ test "newcomers who arrive at once each take a lingering guest's place, and not 
     expect replies.count(reply => reply.contains("Your suitcase is in tow")) == 5
     expect replies.count(reply => reply.contains(crowded)) == 1
     for name in five_guests { expect receive(name).count("A porter shows you back") == 1 }
-  })
-}
-
-test "a guest whose connection is full of talk still hears of a new job" {
-  pause = each(0s, 2m, 14m)  // In a quiet hotel, she'd have a quarter of an hour.
-  talkers: List<Str> = ["Cy", "Di", "Ed", "Flo", "Gus", "Hal", "Ivy", "Jo"]
-  with_server(() => {
-    for name in talkers + ["Ann", "Bo"] { check_in(name) }
-    wait(5s)  // They save up a whole burst.
-    for name in talkers {
-      _ = send(name, "say {"x".repeat(250)}\n".repeat(49) + "quit")
-    }
-
-    _ = send("Bo", "take")
-    wait(pause)
-    heard = receive("Ann").lines().filter(line => not line.contains(" says: "))
-    posted = List.filled_by(1 + pause / 2m, at => "* New on the board! Job {6 + at}")
-    expect heard.first() == "* You missed some talk."
-    expect heard[1..].map(line => Text(line.cut(':').0)) == posted
-  })
-}
-
-const news_reply = "News arrives by itself, on lines that begin with a star."
-
-test "`news` doesn't walk, though `see` and `go news` do" {
-  with_server(() => {
-    start_jobs(["Ann"])
-    before = layout_seen_by("Ann")
-    for line in ["news", "NEWS"] {
-      expect send("Ann", line) == news_reply
-      expect layout_seen_by("Ann") == before
-    }
-
-    expect send("Ann", "see").contains("That's the outside wall")
-    expect send("Ann", "go news").count("Door g7:h8 turns") == 2
-  })
-}
-
-test "`news` gets the same reply in the lobby, and doesn't end a lean" {
-  with_server(() => {
-    start_jobs(["Ann"])
-    check_in("Bo")
-    expect send("Bo", "news") == news_reply
-    _ = send("Bo", "take")
-    _ = send("Bo", "nwnnn")
-    expect send("Bo", "news") == news_reply
-    expect send("Bo", "who").contains("Bo is at d5, leaning")
-  })
-}
-
-// The numbers of the jobs on the board, as in "1 2 3 4 5 (grand)".
-fn board_seen_by(name: Str) -> Text {
-  numbers = ask(name, "jobs").map(line => {
-    "{line.cut(':').0[4..]}{if line.contains("a grand suitcase") { " (grand)" } else { "" }}"
-  })
-
-  numbers.join(" ")
-}
-
-test "a bare `take` passes over the grand job, which is replaced by another" {
-  with_server(() => {
-    check_in("Ann")
-    expect board_seen_by("Ann") == "1 2 3 4 5 (grand)"
-    for number in [1, 2, 3, 4, 6] {
-      expect send("Ann", "take").contains("Job {number}: a suitcase of")
-      _ = send("Ann", "give up")
-    }
-
-    expect send("Ann", each("take grand", "take 5")).contains("Job 5: a grand suitcase of")
-    expect board_seen_by("Ann") == "7 8 9 10 11 (grand)"
-  })
-}
-
-test "a grand job that ages off is replaced by another" {
-  with_server(() => {
-    check_in("Ann")
-    wait(11m)
-    expect board_seen_by("Ann") == "6 7 8 9 10 (grand)"
   })
 }
 
@@ -910,41 +681,5 @@ test "of two who swap with each other at once, one does, and the other then meet
       expect replies[0].contains("You change places with Bo's suitcase.")
       expect roll_call("Cy") == "Ann e8, Bo g8, Cy lobby"
     }
-  })
-}
-
-// Ann is at n6 with her suitcase at m6, and Bo is at m5. The motors have yet to turn.
-fn with_both_at_one_door(scenario: fn()) {
-  with_server(() => {
-    start_jobs(["Ann", "Bo"])
-    expect send("Ann", "neeseeneenssenn")
-      .ends_with("You're at n6. Your suitcase is out of reach at m6.")
-    expect send("Bo", "neeeneeeene").contains("You're at m5.")
-    expect receive("Ann") == ""
-    scenario()
-  })
-}
-
-test "a guest hears just where the longest path leaves them, and its walker reads every step" {
-  with_both_at_one_door(() => {
-    path = "eswn".repeat(64)
-    expect send("Bo", "p {path[..252]}").count("Your push carries Ann to") == 252
-    reply = send("Bo", path)
-    for words in ["Door m5:n6 turns clockwise.", "carries Ann to", "carries Ann's suitcase to"] {
-      expect reply.count(words) == 256
-    }
-
-    expect receive("Ann").lines()
-      == ["* Bo's push carries you to n6.", "* Bo's push carries your suitcase to m6."]
-  })
-}
-
-test "a guest hears of each path that carries them" {
-  with_both_at_one_door(() => {
-    first = "* Bo's push carries you to m6.\n* Bo's push carries your suitcase to m5."
-    second = "* Bo's push carries you to m5.\n* Bo's push carries your suitcase to n5."
-    (lines, news) = each(("es", "{second}"), ("e\ns", "{first}\n{second}"))
-    _ = send("Bo", lines)
-    expect receive("Ann") == news
   })
 }
