@@ -1,10 +1,7 @@
 // A scene runs the real main on a simulated network and clock, so a wait takes no time and a race
 // can be repeated. scenes/ has a file of them for each topic, and these are the helpers that
 // several topics share.
-import random
-import server/scenarios { close, wait, write_bytes }
-import ./blueprint
-import ./grid { Direction }
+import server/scenarios { close, write_bytes }
 import ./plan
 
 with scenarios
@@ -73,284 +70,6 @@ pub fn layout_seen_by(name: Str) -> Text {
   }
 
   layout
-}
-
-test "a preview shows the move without making it, or troubling anyone" {
-  with_server(() => {
-    start_jobs(["Ann", "Bo"])
-    _ = send("Bo", "n")
-    before = send("Ann", "look")
-    preview = send("Ann", "preview nw")
-    expect send("Ann", "look") == before and receive("Bo") == ""
-    expect preview
-      == "If you did that now:\n{send("Ann", "nw")}\nThat was a preview. Nothing has moved."
-  })
-}
-
-test "a jam names the wedge's owner, who hears when it's kicked out" {
-  with_server(() => {
-    start_jobs(["Ann", "Bo"])
-    _ = send("Bo", "ne")
-    expect send("Bo", "wedge e") == "Door f6:g7 is held by your wedge."
-    expect send("Ann", "nw").contains("Jammed! Door f6:g7 is held by Bo's wedge.")
-    expect send("Ann", "look").count("X") == 1
-    expect send("Ann", "kick w") == "You kick Bo's wedge out of door f6:g7."
-    expect receive("Bo") == "* Ann kicks your wedge out of door f6:g7."
-
-    expect send("Ann", "w").contains("Your push carries Bo to f6.")
-    expect receive("Bo") == "* Ann's push carries you to f6."
-  })
-}
-
-test "a jam against a trunk names the door and the trunk's square" {
-  with_server(() => {
-    start_jobs(["Ann", "Bo"])
-    reply = send("Bo", "nn")
-    expect reply.lines().has("Jammed! Door d6:e7 can't shift the trunk at e6.")
-    expect reply.contains("You're at e7.")
-  })
-}
-
-test "a motor carries a guest every five seconds, unless it's wedged" {
-  with_server(() => {
-    start_jobs(["Ann"])
-    expect send("Ann", "nn").contains("You're at g6.")
-    wait(5s)
-    expect receive("Ann") == "* A motor carries you to g5."
-
-    _ = send("Ann", "wedge e")
-    wait(10s)
-    expect receive("Ann") == ""
-    expect send("Ann", "doors").contains("Jammed! Door g5:h6 is held by your wedge.")
-
-    _ = send("Ann", "unwedge")
-    wait(5s)
-    expect receive("Ann") == "* A motor carries you to h5."
-  })
-}
-
-test "of two who step onto one square at once, one gets there" {
-  with_server(() => {
-    start_jobs(["Ann", "Bo"])
-    _ = send("Ann", "nww")
-    _ = send("Bo", "w")
-    moves = [("Ann", "w"), ("Bo", "n")]
-    replies = simulate(only: [], () => tasks.map(moves, ((name, step)) => send(name, step)))
-    expect replies.count(reply => reply.contains("You're at d7.")) == 1
-    expect replies.count(reply => reply.contains("You bump into")) == 1
-  })
-}
-
-test "two guests meet at the heavy doors and shove together" {
-  with_server(() => {
-    start_jobs(["Ann", "Bo"])
-    expect send("Bo", "nwnnn").contains("Door d4:e5 is too heavy for one.")
-    _ = send("Ann", "nn")
-    wait(5s)  // A motor takes her on to g5.
-    expect send("Ann", "who").contains("Bo is at d5, leaning clockwise on door d4:e5")
-    expect send("Ann", "ne")
-      .contains("g3:h4 turns counterclockwise, and its gears turn d4:e5, j4:k5.")
-    expect receive("Bo") == "* Ann's push carries you to d4."
-  })
-}
-
-fn trunks_in(drawing: Str) -> Text {
-  blueprint.find(drawing, '#').map(square => "{square}").join(" ")
-}
-
-// This takes all three trunks to the northeast corner, where they jam every door that leads to them
-// or to rooms 202 and 304.
-const barricade = """
-  nwwwnnwnnwwsssseeenwnnnwsswssseeeenneswneswnesswwnnwnwwsseeenwnwswsseeeennesswnwes
-  wneenwwwnwwsseseeeenwwseenwwseennwsenwseewwneeseeswwwneeeswwwneeeswwneeeeswwwneees
-  ewwwneeeeswwwneeesenswwwwneeenesswwwnwnwnnnnneesssesssesennwwwseeenwsnnwnwnnesssss
-  seennnnwwssssennweennwnwsssesnnwsssennnnnnwssssenennnnwwssssseennnwssenwwnnwsseenn
-  eswwwnneeseswneswswnnenwwsseensswnnneswnessenwwswnesewwnenesessswnnwwnneeswnese
-  """
-
-test "a guest can't leave rooms walled off for good" {
-  with_server(() => {
-    check_in("Bo")
-    start_jobs(["Ann"])
-    _ = send("Ann", "drop\n{barricade}\nquit")
-    wait(1s)
-    expect trunks_in(look_around("Bo")) == "l1 m2 m3"
-    wait(2m)
-    expect trunks_in(look_around("Bo")) == "c3 k3 e6"
-  })
-}
-
-// state.tests shows that every room can be reached in that layout.
-test "whatever guests do, the floor is as on opening day two minutes after they've left it" {
-  var rng = random.new(each(0..8))
-  steps = List.filled_by(100, _ => Direction.all[rng.below(4)].name)
-  with_server(() => {
-    check_in("Cy")
-    opening_day = layout_seen_by("Cy")
-    start_jobs(["Ann", "Bo"])
-    _ = send("Ann", steps[..50].join("\n"))
-    _ = send("Bo", steps[50..].join("\n"))
-    wait(10s)
-    close("Ann")
-    _ = send("Bo", "give up")
-    expect layout_seen_by("Cy") != opening_day
-    wait(2m)
-    expect layout_seen_by("Cy") == opening_day
-  })
-}
-
-test "the floor isn't tidied around a guest" {
-  with_server(() => {
-    start_jobs(["Ann"])
-    expect send("Ann", "wwnwn").contains("Door d6:e7 turns")
-    before = layout_seen_by("Ann")
-    wait(5m)
-    expect layout_seen_by("Ann") == before
-  })
-}
-
-const five_guests: List<Str> = ["Ann", "Bo", "Cy", "Di", "Ed"]
-const crowded = "Every way in from the lobby is crowded. Try again in a moment."
-
-test "five guests who stand still only shut a sixth out for a minute" {
-  with_server(() => {
-    check_in("Flo")
-    start_jobs(five_guests)
-    _ = receive("Flo")
-    wait(55s)
-    expect send("Flo", "take") == crowded
-    expect roll_call("Flo") == "Ann g8, Bo e8, Cy i8, Di b8, Ed l8, Flo lobby"
-
-    wait(10s)
-    expect send("Flo", "take").ends_with("You're at g8. Your suitcase is in tow at h8.")
-    expect receive("Ann")
-      .starts_with("* A porter shows you back to the lobby, to let Flo in.\n* New on the board!")
-    expect receive("Bo") == ""
-    expect send("Ann", "who").starts_with("Ann is in the lobby, with $0 in tips.")
-    expect roll_call("Flo") == "Ann lobby, Bo e8, Cy i8, Di b8, Ed l8, Flo g8"
-  })
-}
-
-test "a porter sends nobody back for a `take` that's wrong, or that has a way in" {
-  with_server(() => {
-    check_in("Flo")
-    start_jobs(five_guests)
-    wait(65s)
-    expect send("Flo", "take 999").contains("That job isn't on the board.")
-    expect send("Bo", "take").starts_with("You have a job already.")
-    expect roll_call("Flo") == "Ann g8, Bo e8, Cy i8, Di b8, Ed l8, Flo lobby"
-
-    _ = send("Ed", "give up")
-    _ = send("Flo", "take")
-    expect roll_call("Flo") == "Ann g8, Bo e8, Cy i8, Di b8, Ed lobby, Flo l8"
-  })
-}
-
-test "a porter counts the minute from a guest's present job" {
-  with_server(() => {
-    check_in("Flo")
-    start_jobs(five_guests)
-    wait(30s)
-    _ = send("Ann", "give up")
-    expect send("Ann", "take").contains("You're at g8.")
-    wait(35s)
-    expect send("Flo", "take").ends_with("You're at e8. Your suitcase is in tow at f8.")
-    expect roll_call("Flo") == "Ann g8, Bo lobby, Cy i8, Di b8, Ed l8, Flo e8"
-  })
-}
-
-test "a guest whose suitcase is swapped onto row 8 has a minute, and then the earliest job goes" {
-  with_server(() => {
-    start_jobs(["Ann"])
-    expect send("Ann", "wwnw").ends_with("You're at d7. Your suitcase is in tow at e7.")
-    wait(65s)
-    start_jobs(["Bo", "Cy", "Di", "Ed", "Flo"])
-    expect send("Cy", "swap n").contains("You change places with Ann's suitcase.")
-    check_in("Gus")
-    expect send("Gus", "take") == crowded
-    expect roll_call("Gus") == "Ann d7, Bo g8, Cy e7, Di i8, Ed b8, Flo l8, Gus lobby"
-
-    wait(65s)
-    _ = send("Gus", "take")
-    expect roll_call("Gus") == "Ann lobby, Bo g8, Cy e7, Di i8, Ed b8, Flo l8, Gus d8"
-  })
-}
-
-test "a path that leaves row 8 and comes back starts the minute again" {
-  with_server(() => {
-    start_jobs(["Ann"])
-    wait(65s)
-    expect send("Ann", "wwnwse").ends_with("You're at e8. Your suitcase is in tow at d8.")
-    start_jobs(five_guests[1..])
-    check_in("Flo")
-    expect send("Flo", "take") == crowded
-    expect roll_call("Flo").starts_with("Ann e8,")
-  })
-}
-
-test "neither a preview nor moving along row 8 starts the minute again" {
-  with_server(() => {
-    start_jobs(["Ann"])
-    wait(65s)
-    _ = send("Ann", "preview wwnwse")
-    expect send("Ann", "ww").ends_with("You're at e8. Your suitcase is in tow at f8.")
-    start_jobs(five_guests[1..])
-    check_in("Flo")
-    expect send("Flo", "take").contains("You're at e8.")
-    expect roll_call("Flo").starts_with("Ann lobby,")
-  })
-}
-
-test "the minute goes on while a guest's suitcase stays on row 8 without them" {
-  with_server(() => {
-    start_jobs(five_guests)
-    wait(30s)
-    expect send("Ann", "n").ends_with("You're at g7. Your suitcase is out of reach at h8.")
-    expect send("Ann", "s").contains("You're at g8.")
-    wait(35s)
-    check_in("Flo")
-    _ = send("Flo", "take")
-    expect roll_call("Flo") == "Ann lobby, Bo e8, Cy i8, Di b8, Ed l8, Flo g8"
-  })
-}
-
-test "a porter takes a guest's wedge and suitcase too" {
-  with_server(() => {
-    check_in("Flo")
-    start_jobs(five_guests)
-    _ = send("Ann", "wedge n")
-    expect ["Ann", "[A]", "X"].all(mark => send("Flo", "look").contains(mark))
-    wait(65s)
-    reply = send("Flo", "take")
-    expect reply.contains("[@]") and not ["Ann", "[A]", "X"].any(mark => reply.contains(mark))
-  })
-}
-
-test "a porter passes over a guest whose going wouldn't be enough" {
-  with_server(() => {
-    check_in("Gus")
-    start_jobs(["Ann"])
-    _ = send("Ann", "drop")
-    expect send("Ann", "wwn").ends_with("You're at e7. Your suitcase is dropped at h8.")
-    start_jobs(["Bo", "Cy", "Di", "Ed", "Flo"])
-    expect roll_call("Gus") == "Ann e7, Bo f8, Cy i8, Di d8, Ed b8, Flo l8, Gus lobby"
-    wait(65s)
-    expect send("Gus", "take").ends_with("You're at f8. Your suitcase is in tow at g8.")
-    expect roll_call("Gus") == "Ann e7, Bo lobby, Cy i8, Di d8, Ed b8, Flo l8, Gus f8"
-  })
-}
-
-test "newcomers who arrive at once each take a lingering guest's place, and not each other's" {
-  newcomers: List<Str> = ["Flo", "Gus", "Hal", "Ivy", "Jo", "Kit"]
-  with_server(() => {
-    for name in newcomers { check_in(name) }
-    start_jobs(five_guests)
-    wait(65s)
-    replies = simulate(only: [], () => tasks.map(newcomers, name => send(name, "take")))
-    expect replies.count(reply => reply.contains("Your suitcase is in tow")) == 5
-    expect replies.count(reply => reply.contains(crowded)) == 1
-    for name in five_guests { expect receive(name).count("A porter shows you back") == 1 }
-  })
 }
 
 // Ann takes the grand job, and Bo and Cy are in the lobby. The motors first turn at five seconds.
