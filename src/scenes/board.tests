@@ -1,7 +1,7 @@
 // The lobby's board of jobs.
 import tasks
 import server/scenarios { wait }
-import ../main { ask, check_in, receive, send, with_server }
+import ../main { ask, check_in, receive, send, start_jobs, with_server }
 
 with scenarios
 
@@ -27,6 +27,15 @@ test "taking a job posts another, and giving it up leads back to the lobby" {
     expect send("Ann", "give up").contains("back to the lobby")
     expect send("Ann", "give up") == "You're in the lobby already."
     expect send("Ann", "take").contains("Job 1:")
+  })
+}
+
+test "a guest who gives up is shown the board" {
+  with_server(() => {
+    start_jobs(["Ann"])
+    expect send("Ann", "give up")
+      == "A porter takes your suitcase, and shows you back to the lobby.\n{send("Ann", "jobs")}"
+    expect board_seen_by("Ann") == "2 3 4 5 (grand) 6"
   })
 }
 

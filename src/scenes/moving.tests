@@ -1,9 +1,31 @@
-// Steps, pushes, previews, wedges and motors.
+// Steps, pushes, towing, previews, wedges and motors.
 import tasks
 import server/scenarios { wait }
-import ../main { receive, send, start_jobs, with_server }
+import ../main { check_in, in_the_lobby, receive, send, start_jobs, with_server }
 
 with scenarios
+
+test "a guest in the lobby can't move, tow or wedge" {
+  with_server(() => {
+    check_in("Ann")
+    for line in ["n", "preview n", "drop", "grab", "wedge n", "kick n"] {
+      expect send("Ann", line) == in_the_lobby
+    }
+  })
+}
+
+test "`drop` and `grab` get the same reply when they're repeated" {
+  with_server(() => {
+    start_jobs(["Ann"])
+    for _ in 0..2 {
+      expect send("Ann", "drop") == "You let go of your suitcase. Type 'grab' to tow it again."
+    }
+
+    for _ in 0..2 {
+      expect send("Ann", "grab") == "You'll tow your suitcase whenever it's within reach."
+    }
+  })
+}
 
 test "a preview shows the move without making it, or troubling anyone" {
   with_server(() => {
@@ -14,6 +36,22 @@ test "a preview shows the move without making it, or troubling anyone" {
     expect send("Ann", "look") == before and receive("Bo") == ""
     expect preview
       == "If you did that now:\n{send("Ann", "nw")}\nThat was a preview. Nothing has moved."
+  })
+}
+
+test "a guest is told why a wedge or a kick is refused, and gets no news of their own kick" {
+  with_server(() => {
+    start_jobs(["Ann"])
+    expect send("Ann", "kick n") == "Door g7:h8 isn't wedged."
+    for line in ["wedge s", "kick s"] {
+      expect send("Ann", line) == "No door reaches that side of your square."
+    }
+
+    _ = send("Ann", "wedge n")
+    expect send("Ann", "wedge n") == "There's no need. Door g7:h8 is held by your wedge."
+    expect send("Ann", "kick n") == "You kick your wedge out of door g7:h8."
+    expect receive("Ann") == ""
+    expect send("Ann", "unwedge") == "Your wedge is in your pocket."
   })
 }
 

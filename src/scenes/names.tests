@@ -5,6 +5,12 @@ import ../main { check_in, not_a_name, receive, reserved_reply, send, with_serve
 
 with scenarios
 
+// The word in every mix of capital and small letters.
+fn spellings(word: Str) -> List<Text> {
+  if word.is_empty() { return [""] }
+  spellings(word[1..]).flat_map(rest => ["{word[..1]}{rest}", "{word[..1].upper_ascii()}{rest}"])
+}
+
 test "a name belongs to one guest until they leave" {
   with_server(() => {
     check_in("Ann")
@@ -28,6 +34,18 @@ test "of those who ask for one name at once, one gets it" {
   })
 }
 
+test "the longest line is just a bad name, and a longer one ends the connection" {
+  with_server(() => {
+    _ = receive("Ann")
+    expect send("Ann", "x".repeat(256)) == not_a_name
+    expect send("Ann", "Ann").starts_with("Welcome, Ann.")
+
+    _ = receive("other")
+    reply = write_bytes("other", "{"x".repeat(257)}\n", 1s)
+    expect reply.bytes().utf8_lossy() == "That line is too long. Goodbye.\n" and reply.is_closed()
+  })
+}
+
 test "nobody is called You, Your, Help or Quit" {
   with_server(() => {
     _ = receive("Young")
@@ -39,12 +57,6 @@ test "nobody is called You, Your, Help or Quit" {
     expect farewell.bytes().utf8_lossy() == "Do come round again.\n\n" and farewell.is_closed()
     expect send("Young", "who") == "Young is in the lobby, with $0 in tips."
   })
-}
-
-// The word in every mix of capital and small letters.
-fn spellings(word: Str) -> List<Text> {
-  if word.is_empty() { return [""] }
-  spellings(word[1..]).flat_map(rest => ["{word[..1]}{rest}", "{word[..1].upper_ascii()}{rest}"])
 }
 
 test "a reserved word isn't a name however it's typed, but the names nearest to it are" {

@@ -110,6 +110,19 @@ test "the minute goes on while a guest's suitcase stays on row 8 without them" {
   })
 }
 
+test "a move that brings a guest onto row 8 as it takes their suitcase off is no break" {
+  with_server(() => {
+    start_jobs(["Ann"])
+    wait(65s)
+    expect send("Ann", "wwnsw").ends_with("You're at d8. Your suitcase is in tow at e8.")
+    start_jobs(five_guests[1..])
+    check_in("Flo")
+    expect roll_call("Flo") == "Ann d8, Bo g8, Cy i8, Di b8, Ed l8, Flo lobby"
+    expect send("Flo", "take").ends_with("You're at e8. Your suitcase is in tow at f8.")
+    expect roll_call("Flo") == "Ann lobby, Bo g8, Cy i8, Di b8, Ed l8, Flo e8"
+  })
+}
+
 test "a porter takes a guest's wedge and suitcase too" {
   with_server(() => {
     check_in("Flo")
