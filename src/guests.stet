@@ -76,8 +76,9 @@ pub spec fn Guests.has_same_names(self, other: Guests) -> Bool {
 // This is woken whenever the guest has news.
 pub fn bell(name: Name) -> tasks.Notify { news_added.derive_from_text(name) }
 
-// Passes on news of the game.
-pub fn Guests.tell(edit self, edit tx: Tx, name: Name, line: Str) {
+// Queues news of the game for one guest. Speech and calls for a shove have to go by `post_talk`
+// instead, or they could crowd this out.
+pub fn Guests.post_game_news(edit self, edit tx: Tx, name: Name, line: Str) {
   claim @has_same_names(old self) and @has_same_earnings(old self)
 
   // Only other news of the game can crowd it out.
@@ -92,8 +93,8 @@ pub fn Guests.tell(edit self, edit tx: Tx, name: Name, line: Str) {
   @post(edit tx, name, :game, line)
 }
 
-// Passes on talk.
-pub fn Guests.tell_others(edit self, edit tx: Tx, speaker: Name, line: Str) {
+// Queues talk for everyone but its speaker. It counts against a backlog of its own.
+pub fn Guests.post_talk(edit self, edit tx: Tx, speaker: Name, line: Str) {
   claim @has_same_names(old self) and @has_same_earnings(old self)
   claim @has_only_heard_talk_since(old self)
 

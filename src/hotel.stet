@@ -51,10 +51,10 @@ pub fn Hotel.square_of(self, name: Name) -> Square {
   @floor.places[:guest(name)]
 }
 
-pub type Refusal = has_a_job | entrances_full
+pub type EntryRefusal = has_a_job | entrances_full
 
 // Brings a guest and their suitcase in from the lobby.
-pub fn Hotel.enter(edit self, name: Name, job: Job, now: MonotonicTime) fails Refusal {
+pub fn Hotel.enter(edit self, name: Name, job: Job, now: MonotonicTime) fails EntryRefusal {
   claim never panics
   claim succeeds == ((old self).is_in_lobby(name) and (old self).has_a_way_in())
   claim if fails { identical(self, old self) }
@@ -76,8 +76,8 @@ pub fn Hotel.enter(edit self, name: Name, job: Job, now: MonotonicTime) fails Re
 
   claim if (old self).nobody_is_at_their_room() { @nobody_is_at_their_room() }
 
-  if not @is_in_lobby(name) { fail Refusal.has_a_job }
-  (square, beside) = @entrance() else fail Refusal.entrances_full
+  if not @is_in_lobby(name) { fail EntryRefusal.has_a_job }
+  (square, beside) = @entrance() else fail EntryRefusal.entrances_full
 
   // allow(slow-guard): a floor holds few things.
   @floor.put(:guest(name), square)
@@ -92,12 +92,12 @@ fn Hotel.entrance(self) -> (Square, Square)? {
   claim if result is some((a, b)) { @is_way_in(a, b) } else { not @has_a_way_in() }
 
   List
-    .filled_by(grid.width - 1, x => (on_row_8(x), on_row_8(x + 1)))
+    .filled_by(grid.width - 1, x => (row_8_square(x), row_8_square(x + 1)))
     .filter(((a, b)) => @floor.is_free(a) and @floor.is_free(b) and @floor.is_within_reach(a, b))
     .min_by(((_, b)) => (b.x - grid.width / 2).abs())
 }
 
-fn on_row_8(x: Int) -> Square {
+fn row_8_square(x: Int) -> Square {
   require 0 <= x < grid.width
 
   Square { x, y: grid.height - 1 }

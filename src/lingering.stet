@@ -89,7 +89,8 @@ spec fn Hotel.occupies(self, name: Name, square: Square) -> Bool {
 
 // From here on, x stands for two squares of row 8, at x and x + 1.
 spec fn Hotel.blocks(self, name: Name, x: Int) -> Bool {
-  0 <= x < grid.width - 1 and (@occupies(name, on_row_8(x)) or @occupies(name, on_row_8(x + 1)))
+  0 <= x < grid.width - 1
+    and (@occupies(name, row_8_square(x)) or @occupies(name, row_8_square(x + 1)))
 }
 
 spec fn Hotel.all_block(self, party: [Name], x: Int) -> Bool {
@@ -99,7 +100,7 @@ spec fn Hotel.all_block(self, party: [Name], x: Int) -> Bool {
 // No wing is between the two squares, and only lingering guests have anything on them.
 spec fn Hotel.can_clear(self, x: Int, now: MonotonicTime) -> Bool {
   0 <= x < grid.width - 1
-    and @floor.is_open(on_row_8(x), on_row_8(x + 1))
+    and @floor.is_open(row_8_square(x), row_8_square(x + 1))
     and not @has_a_trunk_in(x)
     and every name: Name {
       if @blocks(name, x) { @is_lingering(name, now) }
@@ -115,9 +116,9 @@ spec fn Hotel.has_a_trunk_in(self, x: Int) -> Bool {
 // No wing is between the two squares, and only these guests have anything on them.
 spec fn Hotel.opens_without(self, party: [Name], x: Int) -> Bool {
   0 <= x < grid.width - 1
-    and @floor.is_open(on_row_8(x), on_row_8(x + 1))
+    and @floor.is_open(row_8_square(x), row_8_square(x + 1))
     and every thing, square in @floor.places {
-      if square == on_row_8(x) or square == on_row_8(x + 1) { belongs_to(thing, party) }
+      if square == row_8_square(x) or square == row_8_square(x + 1) { belongs_to(thing, party) }
     }
 }
 
@@ -131,14 +132,14 @@ proof fn ways_in_after(before: Hotel, after: Hotel, party: [Name], x: Int) {
     after.floor.places.has(thing) != belongs_to(thing, party)
   }
 
-  claim after.is_way_in(on_row_8(x), on_row_8(x + 1)) == before.opens_without(party, x)
+  claim after.is_way_in(row_8_square(x), row_8_square(x + 1)) == before.opens_without(party, x)
 }
 
 // No door reaches between b8 and c8, d8 and e8, and so on. That's six ways in, and too many for the
 // trunks to block.
 proof fn some_way_has_only_guests(hotel: Hotel) {
   claim any x in 0..grid.width - 1 {
-    hotel.floor.is_open(on_row_8(x), on_row_8(x + 1)) and not hotel.has_a_trunk_in(x)
+    hotel.floor.is_open(row_8_square(x), row_8_square(x + 1)) and not hotel.has_a_trunk_in(x)
   }
 
   x = [1, 3, 5, 7, 9].first_where(x => not hotel.has_a_trunk_in(x)) else 11
@@ -157,7 +158,7 @@ proof fn same_guests(part: [Name], whole: [Name]) {
 
 proof fn blocks_either_way(before: Hotel, after: Hotel, party: [Name], a: Square, b: Square) {
   require every x in 0..grid.width - 1 {
-    if after.is_way_in(on_row_8(x), on_row_8(x + 1)) { before.all_block(party, x) }
+    if after.is_way_in(row_8_square(x), row_8_square(x + 1)) { before.all_block(party, x) }
   }
 
   claim if after.is_way_in(a, b) {

@@ -9,8 +9,8 @@ import ./clockwork
 import ./floor
 import ./guests
 import ./hotel
+import ./session
 import ./state { Shared }
-import ./talk
 
 data Options is cli.Cli {
   listen: net.Address,  // where players connect
@@ -46,10 +46,10 @@ fn main() {
     has_listened = listener.serve(
       address.host,
       address.port,
-      talk.options,
+      session.options,
       port => Console.line("listening on {address.line_with_port(port)}"),
-      connection => talk.handle_connection(edit connection),
-      talk.send_goodbye,
+      connection => session.handle_connection(edit connection),
+      session.send_goodbye,
       background: clockwork.run,
     )
     if not has_listened { tasks.quit(1) }

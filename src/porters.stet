@@ -69,7 +69,7 @@ pub fn Hotel.make_way(edit self, now: MonotonicTime) -> List<Name> {
 
   // Nobody goes for nothing, whichever way the newcomer then comes in.
   claim every x in 0..grid.width - 1 {
-    if @is_way_in(on_row_8(x), on_row_8(x + 1)) { (old self).all_block(result, x) }
+    if @is_way_in(row_8_square(x), row_8_square(x + 1)) { (old self).all_block(result, x) }
   }
 
   claim (old self).only_clears_way(now, self)
@@ -89,7 +89,7 @@ pub fn Hotel.make_way(edit self, now: MonotonicTime) -> List<Name> {
   }
 
   prove every x in 0..grid.width - 1 {
-    @is_way_in(on_row_8(x), on_row_8(x + 1)) == (old self).opens_without(party, x)
+    @is_way_in(row_8_square(x), row_8_square(x + 1)) == (old self).opens_without(party, x)
   } by {
     ways_in_after(old self, self, party, x)
   }
@@ -125,7 +125,9 @@ fn Hotel.fewest_lingerers(self, now: MonotonicTime) -> List<Name>? {
 
   parties = List.filled_by(grid.width - 1, x => @lingerers_blocking(x, now))
   prove every x in 0..grid.width - 1 {
-    if @is_way_in(on_row_8(x), on_row_8(x + 1)) { parties[x] is some(party) and party.is_empty() }
+    if @is_way_in(row_8_square(x), row_8_square(x + 1)) {
+      parties[x] is some(party) and party.is_empty()
+    }
   }
 
   fewest = try parties
@@ -159,7 +161,10 @@ fn Hotel.lingerers_blocking(self, x: Int, now: MonotonicTime) -> List<Name>? {
   claim never panics
   claim terminates
   claim (result is not none) == @can_clear(x, now)
-  claim if @is_way_in(on_row_8(x), on_row_8(x + 1)) { result is some(party) and party.is_empty() }
+  claim if @is_way_in(row_8_square(x), row_8_square(x + 1)) {
+    result is some(party) and party.is_empty()
+  }
+
   claim if result is some(party) {
     is_two_at_most(party)
       and @opens_without(party, x)
@@ -167,7 +172,7 @@ fn Hotel.lingerers_blocking(self, x: Int, now: MonotonicTime) -> List<Name>? {
       and every name in party { @is_lingering(name, now) }
   }
 
-  (a, b) = (on_row_8(x), on_row_8(x + 1))
+  (a, b) = (row_8_square(x), row_8_square(x + 1))
   if not @floor.is_within_reach(a, b) { return none }
 
   var party = List<Name>()

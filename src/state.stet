@@ -101,7 +101,7 @@ fn State.run(edit self, edit tx: Tx, name: Name, command: Command, now: Monotoni
     :doors => narration.of_machinery(@hotel.floor, name)
     :who => @list_guests()
     :say(speech) => {
-      @guests.tell_others(edit tx, name, "{name} says: {speech}")
+      @guests.post_talk(edit tx, name, "{name} says: {speech}")
       "You say: {speech}"
     }
     :news => "News arrives by itself, on lines that begin with a star."
@@ -180,7 +180,7 @@ fn State.go(edit self, edit tx: Tx, name: Name, path: [Direction], now: Monotoni
 fn State.pass_on_call(edit self, edit tx: Tx, caller: Name, call: Call) {
   claim @guests.has_only_heard_talk_since(old @guests)
 
-  @guests.tell_others(edit tx, caller, narration.of_call(call, caller))
+  @guests.post_talk(edit tx, caller, narration.of_call(call, caller))
 }
 
 // Makes the real move on a copy of the hotel, so that the two can't disagree.
@@ -283,7 +283,7 @@ fn State.announce(edit self, edit tx: Tx, events: [Event], actor: Name?) {
 
   for event in narration.without_earlier_rides(events) {
     if narration.concerns(event) is some(name) and name != actor {
-      @guests.tell(edit tx, name, narration.of_event(event, name))
+      @guests.post_game_news(edit tx, name, narration.of_event(event, name))
     }
   }
 }
@@ -362,7 +362,11 @@ fn State.call_porter(edit self, edit tx: Tx, newcomer: Name, now: MonotonicTime)
   before = @hotel
   var events = List<Event>()
   for name in @hotel.make_way(now) {
-    @guests.tell(edit tx, name, "A porter shows you back to the lobby, to let {newcomer} in.")
+    @guests.post_game_news(
+      edit tx,
+      name,
+      "A porter shows you back to the lobby, to let {newcomer} in.",
+    )
     events.append(before.lost_shares(name))
   }
 
@@ -379,7 +383,9 @@ fn State.replace_job(edit self, edit tx: Tx, position: Size) {
 
   job = @board.replace(position)
   for name in @guests.names() {
-    if @hotel.is_in_lobby(name) { @guests.tell(edit tx, name, "New on the board! {job}") }
+    if @hotel.is_in_lobby(name) {
+      @guests.post_game_news(edit tx, name, "New on the board! {job}")
+    }
   }
 }
 

@@ -37,7 +37,7 @@ fn random_command(edit rng: Rng) -> Command {
   }
 }
 
-fn expect_tidy(seen: Hotel, name: Name) {
+fn expect_consistent(seen: Hotel, name: Name) {
   errand = seen.errands.get(name)
   is_out = errand is not none
   expect seen.floor.places.has(:guest(name)) == is_out
@@ -61,7 +61,7 @@ test "in a milling crowd, previews come true and everyone can give up" {
       }
 
       if reply.contains("Jammed!") { jams += 1 }
-      for guest in crowd { expect_tidy(state.hotel, guest) }
+      for guest in crowd { expect_consistent(state.hotel, guest) }
     }
 
     state.run_motors(edit tx, dawn)

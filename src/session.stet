@@ -112,7 +112,8 @@ fn check_in(edit connection: Connection, edit allowance: Bucket) -> Stay? {
       continue
     }
 
-    if name == "Quit" {
+    // Quit is reserved too, so this has to come first.
+    if names.means_quit(name) {
       reply(edit connection, commands.farewell)
       return none
     }
