@@ -1,7 +1,8 @@
-// Puts what happened into words, for one reader.
+// Puts what happened, or why it was refused, into words for one reader.
 import ./floor { Floor, Jam, SwapRefusal, Thing }
 import ./grid { Pivot }
-import ./hotel { Call, Event, Hotel, Report, Stop, WedgeRefusal }
+import ./hotel { Call, EntryRefusal, Event, Hotel, Report, Stop, WedgeRefusal }
+import ./jobs { Job }
 import ./names { Name }
 
 pub fn of_report(report: Report, reader: Name) -> List<Text> {
@@ -11,6 +12,15 @@ pub fn of_report(report: Report, reader: Name) -> List<Text> {
   if report.stop is some(stop) { lines.push(of_stop(stop, reader)) }
   if report.call is not none { lines.push("You call for a shove.") }
   lines
+}
+
+pub fn of_speech(speech: Str, speaker: Name) -> Text { "{speaker} says: {speech}" }
+
+pub fn of_new_job(job: Job) -> Text { "New on the board! {job}" }
+
+// What a guest hears when they're sent back.
+pub fn of_porter(newcomer: Name) -> Text {
+  "A porter shows you back to the lobby, to let {newcomer} in."
 }
 
 // What everyone but the caller hears.
@@ -177,6 +187,15 @@ pub fn whereabouts(seen: Hotel, name: Name) -> Text {
 
 pub fn of_wedge(door: Pivot, owner: Name, reader: Name) -> Text {
   "Door {door} is held by {whose(owner, reader)} wedge."
+}
+
+pub const no_such_job = "That job isn't on the board. Type 'jobs' to see which are."
+
+pub fn of_entry_refusal(refusal: EntryRefusal) -> Text {
+  match refusal {
+    :has_a_job => "You have a job already. Deliver it, or 'give up'."
+    :entrances_full => "Every way in from the lobby is crowded. Try again in a moment."
+  }
 }
 
 pub fn of_wedge_refusal(refusal: WedgeRefusal, reader: Name) -> Text {

@@ -1,5 +1,6 @@
 // The state that all connections share, and what each command does to it. A change runs on a draft,
-// so if it panics, the state stays as it was and the other connections carry on.
+// so if it panics, the state stays as it was and the other connections carry on. All the wording
+// is in replies.stet and narration.stet.
 part promises
 
 import shared_state { SharedState, Tx, Visitor }
@@ -11,8 +12,8 @@ import ./hotel { Call, Event, Hotel, Report }
 import ./jobs { Board, Choice }
 import ./names { Name }
 import ./narration
-import ./picture
 import ./plan
+import ./replies
 
 pub shared port Shared = SharedState<State>
 
@@ -94,18 +95,18 @@ fn State.run(edit self, edit tx: Tx, name: Name, command: Command, now: Monotoni
 
   match command {
     :act(action) => @act(edit tx, name, action, now)
-    :jobs => @list_jobs()
+    :jobs => replies.list_jobs(@board)
     :take_job(choice) => @take_job(edit tx, name, choice, now)
     :give_up => @give_up(edit tx, name)
-    :look => look(@hotel, name)
+    :look => replies.look(@hotel, name)
     :doors => narration.of_machinery(@hotel.floor, name)
-    :who => @list_guests()
+    :who => replies.list_guests(@guests, @hotel)
     :say(speech) => {
-      @guests.post_talk(edit tx, name, "{name} says: {speech}")
-      "You say: {speech}"
+      @guests.post_talk(edit tx, name, narration.of_speech(speech, name))
+      replies.said(speech)
     }
-    :news => "News arrives by itself, on lines that begin with a star."
-    :help => "{commands.help}\n{picture.legend}"
+    :news => replies.about_news
+    :help => replies.help()
     :quit => commands.farewell
   }
 }
@@ -126,18 +127,18 @@ fn State.act(edit self, edit tx: Tx, name: Name, action: Action, now: MonotonicT
 
   // From the lobby, a path or a swap pays nothing.
   proof paid_by(self, name, [], self)
-  if @hotel.is_in_lobby(name) { return status(@hotel, name) }
+  if @hotel.is_in_lobby(name) { return replies.in_the_lobby }
   match action {
     :go(path) => @go(edit tx, name, path, now)
     :preview(path) => @preview(name, path)
     :swap(direction) => @swap(edit tx, name, direction, now)
     :drop => {
       @hotel.set_towing(name, false)
-      "You let go of your suitcase. Type 'grab' to tow it again."
+      replies.dropped
     }
     :grab => {
       @hotel.set_towing(name, true)
-      "You'll tow your suitcase whenever it's within reach."
+      replies.grabbed
     }
     :wedge(direction) => {
       door = @hotel.wedge(name, direction) catch why {
@@ -148,7 +149,7 @@ fn State.act(edit self, edit tx: Tx, name: Name, action: Action, now: MonotonicT
     }
     :unwedge => {
       @hotel.unwedge(name)
-      "Your wedge is in your pocket."
+      replies.unwedged
     }
     :kick(direction) => {
       event = @hotel.kick(name, direction) catch why {
@@ -168,7 +169,7 @@ fn State.go(edit self, edit tx: Tx, name: Name, path: [Direction], now: Monotoni
     == "If you did that now:\n{result}\nThat was a preview. Nothing has moved."
 
   report = @hotel.go(name, path)
-  reply = recount(@hotel, report, name)
+  reply = replies.recount(@hotel, report, name)
   @hotel.start_minutes(now)
   @settle(edit tx, report.events, name)
   if report.call is some(call) { @pass_on_call(edit tx, name, call) }
@@ -187,7 +188,7 @@ fn State.pass_on_call(edit self, edit tx: Tx, caller: Name, call: Call) {
 fn State.preview(self, name: Name, path: [Direction]) -> Text {
   var imagined = copy @hotel
   report = imagined.go(name, path)
-  "If you did that now:\n{recount(imagined, report, name)}\nThat was a preview. Nothing has moved."
+  replies.preview(imagined, report, name)
 }
 
 fn State.swap(
@@ -217,7 +218,7 @@ fn State.swap(
 
   @hotel.start_minutes(now)
   @settle(edit tx, events, name)
-  recount(@hotel, Report { events }, name)
+  replies.recount(@hotel, Report { events }, name)
 }
 
 pub fn State.run_motors(edit self, edit tx: Tx, now: MonotonicTime) {
@@ -288,38 +289,6 @@ fn State.announce(edit self, edit tx: Tx, events: [Event], actor: Name?) {
   }
 }
 
-// The story goes below the map, where it can't scroll out of sight.
-fn recount(seen: Hotel, report: Report, name: Name) -> Text {
-  ([picture.draw(seen, name)] + narration.of_report(report, name) + [status(seen, name)]).join("\n")
-}
-
-fn look(seen: Hotel, name: Name) -> Text { recount(seen, Report {}, name) }
-
-fn status(seen: Hotel, name: Name) -> Text {
-  errand = seen.errands.get(name) else return "You're in the lobby. Type 'jobs', or 'take' one."
-  (square, suitcase) = (seen.square_of(name), seen.floor.places[:suitcase(name)])
-  grip = match (seen.floor.is_within_reach(square, suitcase), errand.is_towing) {
-    (_, false) => "dropped"
-    (true, true) => "in tow"
-    (false, true) => "out of reach"
-  }
-
-  places = "You're {narration.whereabouts(seen, name)}. Your suitcase is {grip} at {suitcase}."
-  reminder = if errand.is_waiting() { "\nIt has yet to be swept by a heavy door." } else { "" }
-  "{errand.job}\n{places}{reminder}"
-}
-
-// The best tipped come first.
-fn State.list_guests(self) -> Text {
-  lines = @guests.names().sorted_by(name => -@guests.tips(name)).map(name => {
-    "{name} is {narration.whereabouts(@hotel, name)}, with ${@guests.tips(name)} in tips."
-  })
-
-  lines.join("\n")
-}
-
-fn State.list_jobs(self) -> Text { @board.jobs.map(job => "{job}").join("\n") }
-
 fn State.take_job(edit self, edit tx: Tx, name: Name, choice: Choice, now: MonotonicTime) -> Text {
   proved require @guests.has(name)
   claim @guests.has_same_earnings(old @guests) and (old @hotel).readies_nothing(@hotel)
@@ -336,19 +305,12 @@ fn State.take_job(edit self, edit tx: Tx, name: Name, choice: Choice, now: Monot
     }
   }
 
-  position =
-    @board.find(choice) else return "That job isn't on the board. Type 'jobs' to see which are."
+  position = @board.find(choice) else return narration.no_such_job
   job = @board.jobs[position]
   events = if @hotel.is_in_lobby(name) { @call_porter(edit tx, name, now) } else { [] }
-  @hotel.enter(name, job, now) catch refusal {
-    return match refusal {
-      :has_a_job => "You have a job already. Deliver it, or 'give up'."
-      :entrances_full => "Every way in from the lobby is crowded. Try again in a moment."
-    }
-  }
-
+  @hotel.enter(name, job, now) catch why { return narration.of_entry_refusal(why) }
   @replace_job(edit tx, position)
-  recount(@hotel, Report { events }, name)
+  replies.recount(@hotel, Report { events }, name)
 }
 
 // Returns the shares that are lost with the jobs that it ends. One may be the newcomer's.
@@ -362,11 +324,7 @@ fn State.call_porter(edit self, edit tx: Tx, newcomer: Name, now: MonotonicTime)
   before = @hotel
   var events = List<Event>()
   for name in @hotel.make_way(now) {
-    @guests.post_game_news(
-      edit tx,
-      name,
-      "A porter shows you back to the lobby, to let {newcomer} in.",
-    )
+    @guests.post_game_news(edit tx, name, narration.of_porter(newcomer))
     events.append(before.lost_shares(name))
   }
 
@@ -384,7 +342,7 @@ fn State.replace_job(edit self, edit tx: Tx, position: Size) {
   job = @board.replace(position)
   for name in @guests.names() {
     if @hotel.is_in_lobby(name) {
-      @guests.post_game_news(edit tx, name, "New on the board! {job}")
+      @guests.post_game_news(edit tx, name, narration.of_new_job(job))
     }
   }
 }
@@ -393,9 +351,9 @@ fn State.give_up(edit self, edit tx: Tx, name: Name) -> Text {
   claim never panics
   claim @hotel.is_in_lobby(name)
 
-  if @hotel.is_in_lobby(name) { return "You're in the lobby already." }
+  if @hotel.is_in_lobby(name) { return replies.in_the_lobby_already }
   @call_off(edit tx, name)
-  "A porter takes your suitcase, and shows you back to the lobby.\n{@list_jobs()}"
+  replies.gave_up(@board)
 }
 
 // Ends the guest's job without a delivery, if they have one.
