@@ -5,12 +5,12 @@ part of hotel
 fn Hotel.deliver(edit self) -> List<Event> {
   claim every name, _ in old @errands { @is_in_lobby(name) == (old self).is_at_room(name) }
   claim @nobody_is_at_their_room()
-  claim (old self).accounts_for_jobs(result, self)
+  claim pay.accounts_for_jobs(old self, result, self)
   claim (old @floor).thins_into(@floor)
   claim every name, errand in @errands { (old @errands).get(name) == errand }
 
   // Each helper of a job that's delivered gets an equal part of a quarter, and nobody else does.
-  claim (old self).shares_out(result, self)
+  claim pay.shares_out(old self, result, self)
 
   var events = List<Event>()
   couriers = @arrivals()
@@ -21,8 +21,8 @@ fn Hotel.deliver(edit self) -> List<Event> {
     }
 
     invariant (old @floor).thins_into(@floor)
-    invariant (old self).accounts_for_jobs(events, self)
-    invariant (old self).shares_out(events, self)
+    invariant pay.accounts_for_jobs(old self, events, self)
+    invariant pay.shares_out(old self, events, self)
 
     prove not couriers[..done].has(name)
     events.append(@errands[name].payments(name))
@@ -38,7 +38,7 @@ fn Errand.payments(self, courier: Name) -> List<Event> {
 
   // The whole tip is paid, and no more.
   claim every name: Name {
-    paid_for(result, name) == if name == courier { @job.tip } else { 0 }
+    pay.cost_of_job(result, name) == if name == courier { @job.tip } else { 0 }
   }
 
   // Each helper gets the same, which is their part of a quarter, rounded down.
@@ -100,36 +100,3 @@ spec fn Hotel.is_at_room(self, name: Name) -> Bool {
 pub spec fn Hotel.nobody_is_at_their_room(self) -> Bool {
   every name, _ in @errands { not @is_at_room(name) }
 }
-
-pub spec fn Hotel.job_of(self, name: Name) -> Job? { @errands.get(name)?.job }
-
-// Each guest either has the job that they had, or is in the lobby, and the events pay just its tip.
-pub spec fn Hotel.accounts_for_jobs(self, events: [Event], next: Hotel) -> Bool {
-  every name: Name {
-    (next.is_in_lobby(name) or next.job_of(name) == @job_of(name))
-      and paid_for(events, name) == @tip_earned(name, next)
-  }
-}
-
-// The tip for the guest's job, if they no longer have it.
-pub spec fn Hotel.tip_earned(self, name: Name, next: Hotel) -> Int {
-  if @job_of(name) is some(job) and next.is_in_lobby(name) { job.tip } else { 0 }
-}
-
-// All that the events pay, to anyone, for this guest's job.
-pub spec fn paid_for(events: [Event], name: Name) -> Int {
-  events.sum(event => match event {
-    :delivered(courier, _, dollars) | :shared(courier, _, dollars) if courier == name => dollars
-    else => 0
-  })
-}
-
-// All that the events pay to this guest, for anyone's job.
-pub spec fn paid_to(events: [Event], name: Name) -> Int {
-  events.sum(event => match event {
-    :delivered(payee, _, dollars) | :shared(_, payee, dollars) if payee == name => dollars
-    else => 0
-  })
-}
-
-spec fn is_payment(event: Event) -> Bool { event is :delivered(_, _, _) | :shared(_, _, _) }

@@ -12,12 +12,12 @@ fn Hotel.ready_suitcases(edit self, rides: [Event], team: [Name]) -> List<Event>
   proved require has_no_repeats(team)
   claim never panics
   claim identical(@floor, old @floor)
-  claim every event in result { not is_payment(event) }
+  claim every event in result { not pay.is_payment(event) }
   claim every name: Name { (old self).is_readied_into(name, rides, team, self) }
 
   var events = List<Event>()
   for done, ride in rides {
-    invariant every event in events { not is_payment(event) }
+    invariant every event in events { not pay.is_payment(event) }
     invariant every name: Name { (old self).is_readied_into(name, rides[..done], team, self) }
 
     :carried(_, :suitcase(courier), _) = ride else continue

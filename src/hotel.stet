@@ -1,12 +1,13 @@
 // The rules of play for guests who are out on a job. Anyone else is in the lobby, which is off the
 // floor and has room for everybody.
-part deliveries, grand, lingering, moves, outcomes, porters, shares, swaps, wedging
+part deliveries, grand, lingering, moves, outcomes, porters, swaps, sweeps, wedging
 
 import ./doors { Group }
 import ./floor { Floor, Jam, SwapRefusal, Thing, Turn }
 import ./grid { Direction, Pivot, Side, Spin, Square }
 import ./jobs { Job }
 import ./names { Name }
+import ./pay
 
 pub data Errand {
   job: Job,
@@ -40,9 +41,17 @@ pub type Hotel { pub readonly floor: Floor, pub readonly errands: Map<Name, Erra
   // A guest's minute doesn't outlast any move that leaves them with nothing on row 8.
   claim every name, errand in @errands { errand.on_row_8_since is none or @is_on_row_8(name) }
 
+spec fn has_no_repeats(names: [Name]) -> Bool {
+  every i in 0..names.size {
+    every j in 0..i { names[i] != names[j] }
+  }
+}
+
 pub fn Hotel.new(drawing: Str) -> Hotel { Hotel { floor: Floor(drawing) } }
 
 pub fn Hotel.is_in_lobby(self, name: Name) -> Bool { not @errands.has(name) }
+
+pub spec fn Hotel.job_of(self, name: Name) -> Job? { @errands.get(name)?.job }
 
 pub fn Hotel.square_of(self, name: Name) -> Square {
   proved require not @is_in_lobby(name)

@@ -28,8 +28,8 @@ pub fn Hotel.go(edit self, name: Name, path: [Direction]) -> Report {
 
   // No delivery is missed, even partway along the path, and no job ends without its tip.
   claim if (old self).nobody_is_at_their_room() { @nobody_is_at_their_room() }
-  claim (old self).accounts_for_jobs(result.events, self)
-  claim (old self).accounts_for_shares(name, result.events, self)
+  claim pay.accounts_for_jobs(old self, result.events, self)
+  claim pay.accounts_for_shares(old self, :walker(name), result.events, self)
   claim before Hotel.step(so_far, _, _) {
     if (old self).nobody_is_at_their_room() { so_far.nobody_is_at_their_room() }
   }
@@ -56,8 +56,8 @@ pub fn Hotel.go(edit self, name: Name, path: [Direction]) -> Report {
   for done, direction in path {
     invariant Hotel.step.calls.size == done and Hotel.step never failed
     invariant if (old self).nobody_is_at_their_room() { @nobody_is_at_their_room() }
-    invariant (old self).accounts_for_jobs(events, self)
-    invariant (old self).accounts_for_shares(name, events, self)
+    invariant pay.accounts_for_jobs(old self, events, self)
+    invariant pay.accounts_for_shares(old self, :walker(name), events, self)
     invariant (old self).owes_it_to_steps(events, self)
     invariant (old self).carries_minutes_through_steps(self)
     invariant every other: Name {
@@ -89,7 +89,7 @@ fn Hotel.step(edit self, name: Name, direction: Direction) -> List<Event> fails 
   claim (old self).carries_minutes_into(self)
   claim every other: Name { @job_of(other) == (old self).job_of(other) }
   claim if succeeds {
-    every event in result { not is_payment(event) }
+    every event in result { not pay.is_payment(event) }
   }
 
   // A guest is left leaning just when their push on a heavy door is stopped.
@@ -138,7 +138,7 @@ fn Hotel.push(edit self, name: Name, side: Side) -> List<Event> fails Stop {
   claim (old self).carries_minutes_into(self)
   claim every other: Name { @job_of(other) == (old self).job_of(other) }
   claim if succeeds {
-    every event in result { not is_payment(event) }
+    every event in result { not pay.is_payment(event) }
   }
 
   spec is_heavy = (old @floor).doors.get(side.pivot)?.group.drive == :heavy
@@ -224,8 +224,8 @@ pub fn Hotel.run_motors(edit self) -> List<Event> {
 
   // No delivery is missed, even between two motors, and no job ends without its tip.
   claim if (old self).nobody_is_at_their_room() { @nobody_is_at_their_room() }
-  claim (old self).accounts_for_jobs(result, self)
-  claim (old self).accounts_for_shares(none, result, self)
+  claim pay.accounts_for_jobs(old self, result, self)
+  claim pay.accounts_for_shares(old self, :swap_or_motor, result, self)
   claim (old self).backdates_no_minute(none, self)
 
   // A motor neither readies a grand suitcase nor delivers one that's waiting.
@@ -267,7 +267,7 @@ fn Hotel.turn(edit self, turn: Turn, pusher: Name?) -> List<Event> fails Jam {
   claim (old self).carries_minutes_into(self)
   claim every other: Name { @job_of(other) == (old self).job_of(other) }
   claim if succeeds {
-    every event in result { not is_payment(event) }
+    every event in result { not pay.is_payment(event) }
   }
 
   claim (old self).readies_nothing(self)

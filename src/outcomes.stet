@@ -100,7 +100,7 @@ spec fn Hotel.helps(self, name: Name, turn: Turn) -> Bool {
   turn.group.drive is :heavy and @is_shoving(name, turn.group, turn.spin)
 }
 
-spec fn Hotel.lean_of(self, name: Name) -> Side? { @errands.get(name)?.lean }
+pub spec fn Hotel.lean_of(self, name: Name) -> Side? { @errands.get(name)?.lean }
 
 spec fn Hotel.is_shoving(self, name: Name, group: Group, spin: Spin) -> Bool {
   @errands.get(name) is some(errand)

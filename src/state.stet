@@ -12,12 +12,13 @@ import ./hotel { Call, Event, Hotel, Report }
 import ./jobs { Board, Choice }
 import ./names { Name }
 import ./narration
+import ./pay
 import ./plan
 import ./replies
 
 pub shared port Shared = SharedState<State>
 
-pub type State { pub readonly guests: Guests = Guests(), hotel: Hotel, board: Board }
+pub type State { pub readonly guests: Guests = Guests(), pub readonly hotel: Hotel, board: Board }
   // Whatever brought a guest and their suitcase to the room, the delivery has been noticed.
   claim @hotel.nobody_is_at_their_room()
   // Whatever brought a guest or their suitcase onto row 8, their minute has started.
@@ -79,19 +80,8 @@ fn State.run(edit self, edit tx: Tx, name: Name, command: Command, now: Monotoni
   claim (old @hotel).backdates_no_minute(now, @hotel)
   claim if command is not :act(:swap(_)) { State.swap never called }
   claim if command is :say(_) { @guests.has_only_heard_talk_since(old @guests) }
-
-  // A job that's given up, or that a porter ends, pays nothing and costs nothing.
-  claim if command is :act(:go(_)) {
-    (old self).pays_for_finished_jobs(name, self)
-  } else if command is :act(:swap(_)) {
-    (old self).pays_for_finished_jobs(none, self) and (old @hotel).readies_nothing(@hotel)
-  } else {
-    @guests.has_same_earnings(old @guests) and (old @hotel).readies_nothing(@hotel)
-  }
-
-  claim if command is not :act(:go(_) | :swap(_)) | :give_up | :take_job(_) {
-    every other: Name { @hotel.job_of(other) == (old @hotel).job_of(other) }
-  }
+  claim if command is not :act(:go(_)) { (old @hotel).readies_nothing(@hotel) }
+  claim pay.fits_command(old self, name, command, self)
 
   match command {
     :act(action) => @act(edit tx, name, action, now)
@@ -112,21 +102,14 @@ fn State.run(edit self, edit tx: Tx, name: Name, command: Command, now: Monotoni
 }
 
 fn State.act(edit self, edit tx: Tx, name: Name, action: Action, now: MonotonicTime) -> Text {
-  claim if action is :go(_) {
-    (old self).pays_for_finished_jobs(name, self)
-  } else if action is :swap(_) {
-    (old self).pays_for_finished_jobs(none, self) and (old @hotel).readies_nothing(@hotel)
-  } else {
-    @guests.has_same_earnings(old @guests)
-      and (old @hotel).readies_nothing(@hotel)
-      and every other: Name { @hotel.job_of(other) == (old @hotel).job_of(other) }
-  }
-
+  claim pay.fits_command(old self, name, :act(action), self)
+  claim if action is not :go(_) { (old @hotel).readies_nothing(@hotel) }
   claim (old @hotel).backdates_no_minute(now, @hotel)
   claim if action is :preview(_) { identical(self, old self) and identical(tx, old tx) }
 
   // From the lobby, a path or a swap pays nothing.
-  proof paid_by(self, name, [], self)
+  proof pay.witness(self, :walker(name), [], self)
+  proof pay.witness(self, :swap_or_motor, [], self)
   if @hotel.is_in_lobby(name) { return replies.in_the_lobby }
   match action {
     :go(path) => @go(edit tx, name, path, now)
@@ -163,7 +146,7 @@ fn State.act(edit self, edit tx: Tx, name: Name, action: Action, now: MonotonicT
 }
 
 fn State.go(edit self, edit tx: Tx, name: Name, path: [Direction], now: MonotonicTime) -> Text {
-  claim (old self).pays_for_finished_jobs(name, self)
+  claim pay.is_for_finished_jobs(old self, :walker(name), self)
   claim (old @hotel).backdates_no_minute(now, @hotel)
   claim (old self).preview(name, path)
     == "If you did that now:\n{result}\nThat was a preview. Nothing has moved."
@@ -173,7 +156,7 @@ fn State.go(edit self, edit tx: Tx, name: Name, path: [Direction], now: Monotoni
   @hotel.start_minutes(now)
   @settle(edit tx, report.events, name)
   if report.call is some(call) { @pass_on_call(edit tx, name, call) }
-  proof paid_by(old self, name, report.events, self)
+  proof pay.witness(old self, :walker(name), report.events, self)
   reply
 }
 
@@ -199,7 +182,8 @@ fn State.swap(
   now: MonotonicTime,
 ) -> Text {
   proved require not @hotel.is_in_lobby(name)
-  claim (old self).pays_for_finished_jobs(none, self) and (old @hotel).readies_nothing(@hotel)
+  claim pay.is_for_finished_jobs(old self, :swap_or_motor, self)
+  claim (old @hotel).readies_nothing(@hotel)
   claim (old @hotel).backdates_no_minute(now, @hotel)
 
   // A swap that's refused changes nothing, and the reply says why.
@@ -212,7 +196,7 @@ fn State.swap(
   }
 
   events = @hotel.swap(name, direction) catch why {
-    proof paid_by(old self, none, [], self)
+    proof pay.witness(old self, :swap_or_motor, [], self)
     return narration.of_swap_refusal(why)
   }
 
@@ -222,7 +206,7 @@ fn State.swap(
 }
 
 pub fn State.run_motors(edit self, edit tx: Tx, now: MonotonicTime) {
-  claim (old self).pays_for_finished_jobs(none, self)
+  claim pay.is_for_finished_jobs(old self, :swap_or_motor, self)
   claim (old @hotel).backdates_no_minute(now, @hotel)
 
   events = @hotel.run_motors()
@@ -240,34 +224,15 @@ pub fn State.tidy_if_empty(edit self) {
   if @hotel.errands.is_empty() { @hotel = Hotel(plan.drawing) }
 }
 
-// Each job that has ended has paid out its tip, once, to its guest and its helpers. Nothing else
-// has been paid.
-spec fn State.pays_for_finished_jobs(self, walker: Name?, next: State) -> Bool {
-  any events: List<Event> { @pays_as_listed(walker, events, next) }
-}
-
-spec fn State.pays_as_listed(self, walker: Name?, events: [Event], next: State) -> Bool {
-  @hotel.accounts_for_jobs(events, next.hotel)
-    and @hotel.accounts_for_shares(walker, events, next.hotel)
-    and every name: Name {
-      next.guests.earnings(name) == @guests.earnings(name) + hotel.paid_to(events, name)
-    }
-}
-
-proof fn paid_by(before: State, walker: Name?, events: List<Event>, after: State) {
-  require before.pays_as_listed(walker, events, after)
-  claim before.pays_for_finished_jobs(walker, after)
-}
-
 // Pays the tips, and passes on the news.
 fn State.settle(edit self, edit tx: Tx, events: [Event], actor: Name?) {
   claim every name: Name {
-    @guests.earnings(name) == (old @guests).earnings(name) + hotel.paid_to(events, name)
+    @guests.earnings(name) == (old @guests).earnings(name) + pay.income(events, name)
   }
 
   for done, event in events {
     invariant every name: Name {
-      @guests.earnings(name) == (old @guests).earnings(name) + hotel.paid_to(events[..done], name)
+      @guests.earnings(name) == (old @guests).earnings(name) + pay.income(events[..done], name)
     }
 
     if event is :delivered(payee, _, dollars) | :shared(_, payee, dollars) {

@@ -16,8 +16,10 @@ pub fn Hotel.swap(edit self, name: Name, direction: Direction) -> List<Event> fa
 
   claim (old self).carries_minutes_into(self)
   claim if succeeds { @nobody_is_at_their_room() }
-  claim if succeeds { (old self).accounts_for_jobs(result, self) }
-  claim if succeeds { (old self).accounts_for_shares(none, result, self) }
+  claim if succeeds { pay.accounts_for_jobs(old self, result, self) }
+  claim if succeeds {
+    pay.accounts_for_shares(old self, :swap_or_motor, result, self)
+  }
 
   // A swap neither readies a grand suitcase nor delivers one that's waiting.
   claim (old self).readies_nothing(self)
@@ -34,7 +36,7 @@ fn Hotel.change_places(edit self, name: Name, direction: Direction) -> Event fai
   claim if fails { identical(self, old self) }
   claim if fails SwapRefusal(why) { (old @floor).refuses_swap(name, direction, why) }
   claim if succeeds {
-    (old self).swaps_into(name, direction, self) and not is_payment(result)
+    (old self).swaps_into(name, direction, self) and not pay.is_payment(result)
   }
 
   thing = @floor.swap(name, direction)

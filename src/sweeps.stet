@@ -1,4 +1,4 @@
-// Who may be paid for a job, and what readies a grand suitcase. These terms are only for claims, so
+// What readies a grand suitcase, and who becomes its helper. These terms are only for claims, so
 // keep them apart from the code.
 part of hotel
 
@@ -12,12 +12,6 @@ pub spec fn Hotel.is_helper(self, courier: Name, helper: Name) -> Bool {
   @errands.get(courier) is some(errand) and errand.helpers.has(helper)
 }
 
-spec fn has_no_repeats(names: [Name]) -> Bool {
-  every i in 0..names.size {
-    every j in 0..i { names[i] != names[j] }
-  }
-}
-
 // No suitcase is readied, and no job that's still on gains or loses a helper.
 pub spec fn Hotel.readies_nothing(self, next: Hotel) -> Bool {
   every courier, errand in next.errands {
@@ -29,40 +23,6 @@ pub spec fn Hotel.readies_nothing(self, next: Hotel) -> Bool {
   }
 }
 
-// The guest is the job's helper already, or may become one by shoving during the walker's line.
-pub spec fn Hotel.may_share(self, courier: Name, helper: Name, walker: Name?) -> Bool {
-  is_pushing = walker == helper or (walker is not none and @lean_of(helper) is not none)
-  @is_helper(courier, helper)
-    or (@is_waiting(courier) and helper != courier and is_pushing and not @is_in_lobby(helper))
-}
-
-// Nobody else has been paid a share, or is due one.
-pub spec fn Hotel.accounts_for_shares(self, walker: Name?, events: [Event], next: Hotel) -> Bool {
-  (every event in events {
-    if event is :shared(courier, helper, _) { @may_share(courier, helper, walker) }
-  })
-    and every courier: Name {
-      every helper: Name {
-        if next.is_helper(courier, helper) { @may_share(courier, helper, walker) }
-      }
-    }
-}
-
-spec fn Hotel.shares_out(self, events: [Event], next: Hotel) -> Bool {
-  (every event in events {
-    if event is :shared(courier, helper, dollars) {
-      @errands.get(courier) is some(errand)
-        and errand.helpers.has(helper)
-        and dollars == errand.job.tip / 4 / errand.helpers.size
-    }
-  })
-    and every courier, errand in @errands {
-      if next.is_in_lobby(courier) {
-        every helper in errand.helpers { pays_a_share(events, courier, helper) }
-      }
-    }
-}
-
 // Whatever has stopped waiting was swept by a step, and each new helper became one by a step.
 spec fn Hotel.owes_it_to_steps(self, events: [Event], next: Hotel) -> Bool {
   every courier: Name {
@@ -71,15 +31,9 @@ spec fn Hotel.owes_it_to_steps(self, events: [Event], next: Hotel) -> Bool {
         or any Hotel.step(stepped, _, _) returned _ { stepped.is_swept(courier) })
       and every helper: Name {
         @is_helper(courier, helper)
-          or not (next.is_helper(courier, helper) or pays_a_share(events, courier, helper))
+          or not (next.is_helper(courier, helper) or pay.has_a_share(events, courier, helper))
           or any Hotel.step(stepped, _, _) returned _ { stepped.is_helper(courier, helper) }
       }
-  }
-}
-
-spec fn pays_a_share(events: [Event], courier: Name, helper: Name) -> Bool {
-  any event in events {
-    event is :shared(payer, payee, _) and payer == courier and payee == helper
   }
 }
 
