@@ -318,12 +318,22 @@ fn Hotel.without(self, guests: [Name]) -> Hotel {
   rest
 }
 
-// A slow model of the porter, which tries every set of lingering guests.
+// Each guest on row 8 came back onto it up to a minute after they took their job.
+fn Hotel.stagger_minutes(edit self, edit rng: Rng) {
+  for _, edit errand in @errands {
+    if errand.on_row_8_since is not none {
+      errand.on_row_8_since = errand.taken_at + rng.below(7) * 10s
+    }
+  }
+}
+
+// A slow model of the porter, which tries every set of lingering guests. A minute counts from
+// coming onto row 8, and when a job was taken only breaks ties.
 fn fewest_to_go(hotel: Hotel, now: MonotonicTime) -> List<Name> {
   var sets: List<List<Name>> = [[]]
   for name in hotel.errands.keys().sorted_by(name => hotel.errands[name].taken_at) {
     rows = [Thing.guest(name), :suitcase(name)].map(thing => hotel.floor.places[thing].y + 1)
-    if rows.has(8) and hotel.errands[name].taken_at + 1m <= now {
+    if rows.has(8) and hotel.errands[name].on_row_8_since is some(since) and since + 1m <= now {
       sets += sets.map(set => set + [name])
     }
   }
@@ -333,9 +343,11 @@ fn fewest_to_go(hotel: Hotel, now: MonotonicTime) -> List<Name> {
 }
 
 test "a porter sends back whom the model does, as if they had given up" {
+  have_wandered = each(false, true)
   var rng = random.new(each(0..4)), sizes = Set<Int>()
   for _ in 0..40 {
-    crowd = random_crowd(edit rng)
+    var crowd = random_crowd(edit rng)
+    if have_wandered { crowd.stagger_minutes(edit rng) }
     for seconds in 70..=140 by 10 {
       now = dawn + seconds * 1s
       expected = fewest_to_go(crowd, now)
