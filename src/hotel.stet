@@ -1,6 +1,16 @@
 // The rules of play for guests who are out on a job. Anyone else is in the lobby, which is off the
 // floor and has room for everybody.
-part deliveries, grand, lingering, moves, outcomes, porters, swaps, sweeps, wedging
+part clearing
+part deliveries
+part grand
+part lingering
+part minutes
+part moves
+part outcomes
+part porters
+part swaps
+part sweeps
+part wedging
 
 import ./doors { Group }
 import ./floor { Floor, Jam, SwapRefusal, Thing, Turn }
@@ -12,7 +22,7 @@ import ./pay
 pub data Errand {
   job: Job,
   taken_at: MonotonicTime,
-  on_row_8_since: MonotonicTime? = none,  // the guest or their suitcase, without a break
+  minute: Minute = :off_row_8,
   is_towing: Bool = true,
   lean: Side? = none,  // the wing of a heavy door that they're pushing, while they wait for help
   is_swept: Bool = false,  // whether the heavy doors have swept a grand suitcase
@@ -38,8 +48,8 @@ pub type Hotel { pub readonly floor: Floor, pub readonly errands: Map<Name, Erra
       or (errand.job.is_grand and errand.is_swept and not errand.helpers.has(name))
   }
   claim every _, errand in @errands { has_no_repeats(errand.helpers) }
-  // A guest's minute doesn't outlast any move that leaves them with nothing on row 8.
-  claim every name, errand in @errands { errand.on_row_8_since is none or @is_on_row_8(name) }
+  // Whatever has moved, each guest's minute has been tracked.
+  claim every name, errand in @errands { (errand.minute is not :off_row_8) == @is_on_row_8(name) }
 
 spec fn has_no_repeats(names: [Name]) -> Bool {
   every i in 0..names.size {
@@ -68,7 +78,7 @@ pub fn Hotel.enter(edit self, name: Name, job: Job, now: MonotonicTime) fails En
   claim succeeds == ((old self).is_in_lobby(name) and (old self).has_a_way_in())
   claim if fails { identical(self, old self) }
   claim if succeeds {
-    @errands.get(name) == Errand { job, taken_at: now, on_row_8_since: now }
+    @errands.get(name) == Errand { job, taken_at: now, minute: :since(now) }
   }
 
   claim if succeeds {
@@ -93,7 +103,7 @@ pub fn Hotel.enter(edit self, name: Name, job: Job, now: MonotonicTime) fails En
 
   // allow(slow-guard): likewise.
   @floor.put(:suitcase(name), beside)
-  @errands[name] = Errand { job, taken_at: now, on_row_8_since: now }
+  @errands[name] = Errand { job, taken_at: now, minute: :since(now) }
 }
 
 // Finds two free squares along the south wall with no wing between them, near the middle.

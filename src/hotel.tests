@@ -246,7 +246,7 @@ test "a motor can finish a delivery, even while another is jammed" {
 // Everyone has been where they are since they took their job.
 fn standing_still(seen: Floor, take errands: Map<Name, Errand>) -> Hotel {
   for name, edit errand in errands {
-    if has_a_thing_on_row_8(seen, name) { errand.on_row_8_since = errand.taken_at }
+    if has_a_thing_on_row_8(seen, name) { errand.minute = :since(errand.taken_at) }
   }
 
   Hotel { floor: seen, errands }
@@ -321,9 +321,7 @@ fn Hotel.without(self, guests: [Name]) -> Hotel {
 // Each guest on row 8 came back onto it up to a minute after they took their job.
 fn Hotel.stagger_minutes(edit self, edit rng: Rng) {
   for _, edit errand in @errands {
-    if errand.on_row_8_since is not none {
-      errand.on_row_8_since = errand.taken_at + rng.below(7) * 10s
-    }
+    if errand.minute is :since(start) { errand.minute = :since(start + rng.below(7) * 10s) }
   }
 }
 
@@ -333,7 +331,7 @@ fn fewest_to_go(hotel: Hotel, now: MonotonicTime) -> List<Name> {
   var sets: List<List<Name>> = [[]]
   for name in hotel.errands.keys().sorted_by(name => hotel.errands[name].taken_at) {
     rows = [Thing.guest(name), :suitcase(name)].map(thing => hotel.floor.places[thing].y + 1)
-    if rows.has(8) and hotel.errands[name].on_row_8_since is some(since) and since + 1m <= now {
+    if rows.has(8) and hotel.errands[name].minute is :since(start) and start + 1m <= now {
       sets += sets.map(set => set + [name])
     }
   }

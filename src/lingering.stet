@@ -1,45 +1,9 @@
-// What a porter may and must do. These terms are only for claims, so keep them apart from the code.
+// When a guest's minute runs, and when they're lingering. These terms are only for claims, so keep
+// them apart from the code in minutes.stet.
 part of hotel
 
 pub spec fn Hotel.is_lingering(self, name: Name, now: MonotonicTime) -> Bool {
   @on_row_8_since(name) is some(since) and now - since >= 60s and @is_on_row_8(name)
-}
-
-spec fn Hotel.on_row_8_since(self, name: Name) -> MonotonicTime? {
-  try @errands.get(name)?.on_row_8_since
-}
-
-spec fn Hotel.is_on_row_8(self, name: Name) -> Bool {
-  @floor.places.get(:guest(name))?.y == 7 or @floor.places.get(:suitcase(name))?.y == 7
-}
-
-pub spec fn Hotel.all_on_row_8_are_timed(self) -> Bool {
-  every name, errand in @errands {
-    if @is_on_row_8(name) { errand.on_row_8_since is not none }
-  }
-}
-
-// After one step, swap or turn, a minute goes on just if its guest still has something on row 8.
-spec fn Hotel.carries_minutes_into(self, next: Hotel) -> Bool {
-  every name, errand in next.errands {
-    errand.on_row_8_since == if next.is_on_row_8(name) { @on_row_8_since(name) } else { none }
-  }
-}
-
-spec fn Hotel.carries_minutes_through_steps(self, next: Hotel) -> Bool {
-  every name, errand in next.errands {
-    has_left = any Hotel.step(stepped, _, _) returned _ { not stepped.is_on_row_8(name) }
-    errand.on_row_8_since == if has_left { none } else { @on_row_8_since(name) }
-  }
-}
-
-// Each minute that's running either was before, or has only just started.
-pub spec fn Hotel.backdates_no_minute(self, started: MonotonicTime?, next: Hotel) -> Bool {
-  every name, errand in next.errands {
-    errand.on_row_8_since is none
-      or errand.on_row_8_since == started
-      or errand.on_row_8_since == @on_row_8_since(name)
-  }
 }
 
 pub spec fn Hotel.all_on_row_8_linger(self, now: MonotonicTime) -> Bool {
@@ -48,120 +12,61 @@ pub spec fn Hotel.all_on_row_8_linger(self, now: MonotonicTime) -> Bool {
   }
 }
 
-// A job has only ended if its guest was lingering, and a newcomer with no way in has their place.
-pub spec fn Hotel.only_makes_way(self, newcomer: Name, now: MonotonicTime, next: Hotel) -> Bool {
+// This is none unless the guest's minute has been started.
+spec fn Hotel.on_row_8_since(self, name: Name) -> MonotonicTime? {
+  if @errands.get(name) is some(errand) and errand.minute is :since(start) { start } else { none }
+}
+
+spec fn Hotel.is_on_row_8(self, name: Name) -> Bool {
+  @floor.places.get(:guest(name))?.y == 7 or @floor.places.get(:suitcase(name))?.y == 7
+}
+
+pub spec fn Hotel.all_on_row_8_are_timed(self) -> Bool {
   every name, errand in @errands {
-    next.errands.get(name) == errand
-      or (@is_lingering(name, now)
-        and next.is_in_lobby(name)
-        and @is_in_lobby(newcomer)
-        and not @has_a_way_in()
-        and @gives_place(name, newcomer, next))
+    if @is_on_row_8(name) { errand.minute is :since(_) }
   }
 }
 
-// Before the newcomer enters: whoever has gone was lingering, and stood in each way in that's open.
-pub spec fn Hotel.only_clears_way(self, now: MonotonicTime, next: Hotel) -> Bool {
+spec fn minute_after_move(was: Minute, is_on_row_8: Bool) -> Minute {
+  if not is_on_row_8 { :off_row_8 } else if was is :off_row_8 { :just_arrived } else { was }
+}
+
+// The minute of each guest with a thing among those that moved is up to date. Nothing else changes.
+spec fn tracks_minutes(
+  before: Map<Name, Errand>,
+  moved: [Thing],
+  seen: Floor,
+  after: Map<Name, Errand>,
+) -> Bool {
   every name: Name {
-    next.errands.get(name) == @errands.get(name)
-      or (@is_lingering(name, now)
-        and next.is_in_lobby(name)
-        and not @has_a_way_in()
-        and next.has_a_way_in()
-        and every a: Square {
-          every b: Square {
-            if next.is_way_in(a, b) { @occupies(name, a) or @occupies(name, b) }
-          }
-        })
-  }
-}
-
-// The newcomer or their suitcase has a square that this guest or their suitcase had.
-spec fn Hotel.gives_place(self, name: Name, newcomer: Name, next: Hotel) -> Bool {
-  next.floor.places.get(:guest(newcomer)) is some(a)
-    and next.floor.places.get(:suitcase(newcomer)) is some(b)
-    and (@occupies(name, a) or @occupies(name, b))
-}
-
-spec fn Hotel.occupies(self, name: Name, square: Square) -> Bool {
-  @floor.places.get(:guest(name)) == square or @floor.places.get(:suitcase(name)) == square
-}
-
-// From here on, x stands for two squares of row 8, at x and x + 1.
-spec fn Hotel.blocks(self, name: Name, x: Int) -> Bool {
-  0 <= x < grid.width - 1
-    and (@occupies(name, row_8_square(x)) or @occupies(name, row_8_square(x + 1)))
-}
-
-spec fn Hotel.all_block(self, party: [Name], x: Int) -> Bool {
-  every name in party { @blocks(name, x) }
-}
-
-// No wing is between the two squares, and only lingering guests have anything on them.
-spec fn Hotel.can_clear(self, x: Int, now: MonotonicTime) -> Bool {
-  0 <= x < grid.width - 1
-    and @floor.is_open(row_8_square(x), row_8_square(x + 1))
-    and not @has_a_trunk_in(x)
-    and every name: Name {
-      if @blocks(name, x) { @is_lingering(name, now) }
+    if before.get(name) is some(was) and (moved.has(:guest(name)) or moved.has(:suitcase(name))) {
+      after.get(name)
+        == Errand { ..was, minute: minute_after_move(was.minute, has_a_thing_on_row_8(seen, name)) }
+    } else {
+      after.get(name) == before.get(name)
     }
-}
-
-spec fn Hotel.has_a_trunk_in(self, x: Int) -> Bool {
-  any thing, square in @floor.places {
-    thing is :trunk(_) and square.y == 7 and x <= square.x <= x + 1
   }
 }
 
-// No wing is between the two squares, and only these guests have anything on them.
-spec fn Hotel.opens_without(self, party: [Name], x: Int) -> Bool {
-  0 <= x < grid.width - 1
-    and @floor.is_open(row_8_square(x), row_8_square(x + 1))
-    and every thing, square in @floor.places {
-      if square == row_8_square(x) or square == row_8_square(x + 1) { belongs_to(thing, party) }
-    }
-}
-
-spec fn belongs_to(thing: Thing, party: [Name]) -> Bool {
-  thing is :guest(name) | :suitcase(name) and party.has(name)
-}
-
-proof fn ways_in_after(before: Hotel, after: Hotel, party: [Name], x: Int) {
-  require 0 <= x < grid.width - 1 and before.floor.thins_into(after.floor)
-  require every thing, _ in before.floor.places {
-    after.floor.places.has(thing) != belongs_to(thing, party)
+// After one step, swap or turn, a minute goes on just if its guest still has something on row 8.
+spec fn Hotel.carries_minutes_into(self, next: Hotel) -> Bool {
+  every name, _ in next.errands {
+    next.on_row_8_since(name) == if next.is_on_row_8(name) { @on_row_8_since(name) } else { none }
   }
-
-  claim after.is_way_in(row_8_square(x), row_8_square(x + 1)) == before.opens_without(party, x)
 }
 
-// No door reaches between b8 and c8, d8 and e8, and so on. That's six ways in, and too many for the
-// trunks to block.
-proof fn some_way_has_only_guests(hotel: Hotel) {
-  claim any x in 0..grid.width - 1 {
-    hotel.floor.is_open(row_8_square(x), row_8_square(x + 1)) and not hotel.has_a_trunk_in(x)
+spec fn Hotel.carries_minutes_through_steps(self, next: Hotel) -> Bool {
+  every name, _ in next.errands {
+    has_left = any Hotel.step(stepped, _, _) returned _ { not stepped.is_on_row_8(name) }
+    next.on_row_8_since(name) == if has_left { none } else { @on_row_8_since(name) }
   }
-
-  x = [1, 3, 5, 7, 9].first_where(x => not hotel.has_a_trunk_in(x)) else 11
-  prove not hotel.has_a_trunk_in(x)
 }
 
-spec fn is_two_at_most(party: [Name]) -> Bool {
-  party.size < 2 or (party.size == 2 and party[0] != party[1])
-}
-
-proof fn same_guests(part: [Name], whole: [Name]) {
-  require is_two_at_most(part) and whole.size <= part.size
-  require every name in part { whole.has(name) }
-  claim every name in whole { part.has(name) }
-}
-
-proof fn blocks_either_way(before: Hotel, after: Hotel, party: [Name], a: Square, b: Square) {
-  require every x in 0..grid.width - 1 {
-    if after.is_way_in(row_8_square(x), row_8_square(x + 1)) { before.all_block(party, x) }
-  }
-
-  claim if after.is_way_in(a, b) {
-    every name in party { before.occupies(name, a) or before.occupies(name, b) }
+// Each minute that's running either was before, or has only just started.
+pub spec fn Hotel.backdates_no_minute(self, started: MonotonicTime?, next: Hotel) -> Bool {
+  every name, _ in next.errands {
+    next.on_row_8_since(name) is none
+      or next.on_row_8_since(name) == started
+      or next.on_row_8_since(name) == @on_row_8_since(name)
   }
 }

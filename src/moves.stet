@@ -113,8 +113,9 @@ fn Hotel.step(edit self, name: Name, direction: Direction) -> List<Event> fails 
     (old self).readies_nothing(self)
   }
 
-  @errands[name].lean = none
-  @floor.walk(name, direction, @errands[name].is_towing) catch obstacle {
+  edit errand = @errands[name]
+  errand.lean = none
+  @floor.walk(name, direction, errand.is_towing) catch obstacle {
     match obstacle {
       :outside_wall => fail Stop.outside_wall
       :occupied(thing) => fail Stop.occupied(thing)
@@ -125,7 +126,7 @@ fn Hotel.step(edit self, name: Name, direction: Direction) -> List<Event> fails 
     }
   }
 
-  stop_minutes(edit @errands, @floor)
+  track_minutes(edit @errands, [:guest(name)], @floor)
   []
 }
 
@@ -316,7 +317,11 @@ fn Hotel.turn(edit self, turn: Turn, pusher: Name?) -> List<Event> fails Jam {
     }
   }
 
-  stop_minutes(edit @errands, @floor)
+  prove every thing: Thing {
+    moved.keys().has(thing) == (@floor.places.get(thing) != before.get(thing))
+  }
+
+  track_minutes(edit @errands, moved.keys(), @floor)
   moved.map((thing, square) => Event.carried(pusher, thing, square))
 }
 

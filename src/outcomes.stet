@@ -20,8 +20,8 @@ spec fn Hotel.stops_step(self, name: Name, direction: Direction, stop: Stop) -> 
     and floor.is_someone_elses(thing, name)
 }
 
-// The guests who have moved have stopped leaning, and the minute has stopped of any who have left
-// row 8. That's all that has changed of any errand.
+// The guests who have moved have stopped leaning, and each minute has been tracked. That's all that
+// has changed of any errand.
 spec fn Hotel.swaps_into(self, name: Name, direction: Direction, next: Hotel) -> Bool {
   (any partner: Thing { @floor.swaps_into(name, direction, partner, next.floor) })
     and every guest, errand in @errands {
@@ -29,7 +29,7 @@ spec fn Hotel.swaps_into(self, name: Name, direction: Direction, next: Hotel) ->
       next.errands.get(guest) == Errand {
         ..errand,
         lean: if stays { errand.lean } else { none },
-        on_row_8_since: if next.is_on_row_8(guest) { errand.on_row_8_since } else { none },
+        minute: minute_after_move(errand.minute, next.is_on_row_8(guest)),
       }
     }
 }

@@ -31,6 +31,8 @@ pub spec fn is_for_finished_jobs(before: State, mover: Mover, after: State) -> B
 // These events pay the right sums to the right guests, and everyone's tips have changed by just
 // that.
 pub spec fn is_itemized(before: State, mover: Mover, events: [Event], after: State) -> Bool {
+  opaque
+
   accounts_for_jobs(before.hotel, events, after.hotel)
     and accounts_for_shares(before.hotel, mover, events, after.hotel)
     and every name: Name {

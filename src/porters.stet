@@ -1,56 +1,6 @@
 // Making a way in for a newcomer, when guests who linger have crowded them all.
 part of hotel
 
-// A guest who has had something on row 8 for this long, without a break, can be sent back.
-const patience = 60s
-
-// Each step, swap or turn stops the minute of those whom it leaves with nothing on row 8.
-fn stop_minutes(edit errands: Map<Name, Errand>, moved: Floor) {
-  claim never panics
-  claim every name: Name { errands.has(name) == (old errands).has(name) }
-  claim every name, was in old errands {
-    errands.get(name)
-      == if has_a_thing_on_row_8(moved, name) {
-        was
-      } else {
-        Errand { ..was, on_row_8_since: none }
-      }
-  }
-
-  for name, edit errand in errands {
-    if errand.on_row_8_since is not none and not has_a_thing_on_row_8(moved, name) {
-      errand.on_row_8_since = none
-    }
-  }
-}
-
-// Starts the minute of those who have come onto row 8. Moves take no time, so they needn't know it,
-// and this follows a whole path, a swap or a beat of the motors.
-pub fn Hotel.start_minutes(edit self, now: MonotonicTime) {
-  claim never panics
-  claim identical(@floor, old @floor)
-  claim every name: Name { @errands.has(name) == (old @errands).has(name) }
-  claim every name, was in old @errands {
-    is_new = was.on_row_8_since is none and @is_on_row_8(name)
-    @errands.get(name) == if is_new { Errand { ..was, on_row_8_since: now } } else { was }
-  }
-
-  for name, edit errand in @errands {
-    if errand.on_row_8_since is none and has_a_thing_on_row_8(@floor, name) {
-      errand.on_row_8_since = now
-    }
-  }
-}
-
-fn has_a_thing_on_row_8(seen: Floor, name: Name) -> Bool {
-  seen.places.get(:guest(name))?.y == grid.height - 1
-    or seen.places.get(:suitcase(name))?.y == grid.height - 1
-}
-
-fn Errand.has_lingered(self, now: MonotonicTime) -> Bool {
-  @on_row_8_since is some(since) and now - since >= patience
-}
-
 // Sends back the fewest lingering guests whose going leaves a way in, and returns them. That's
 // nobody if there's a way in already, or if their going wouldn't open one.
 pub fn Hotel.make_way(edit self, now: MonotonicTime) -> List<Name> {

@@ -139,7 +139,7 @@ fn State.act(edit self, edit tx: Tx, name: Name, action: Action, now: MonotonicT
         return narration.of_wedge_refusal(why, name)
       }
 
-      @announce(edit tx, [event], name)
+      announce(edit @guests, edit tx, [event], name)
       narration.of_event(event, name)
     }
   }
@@ -153,8 +153,7 @@ fn State.go(edit self, edit tx: Tx, name: Name, path: [Direction], now: Monotoni
 
   report = @hotel.go(name, path)
   reply = replies.recount(@hotel, report, name)
-  @hotel.start_minutes(now)
-  @settle(edit tx, report.events, name)
+  settle(edit @hotel, edit @guests, edit tx, report.events, name, now)
   if report.call is some(call) { @pass_on_call(edit tx, name, call) }
   proof pay.witness(old self, :walker(name), report.events, self)
   reply
@@ -200,9 +199,9 @@ fn State.swap(
     return narration.of_swap_refusal(why)
   }
 
-  @hotel.start_minutes(now)
-  @settle(edit tx, events, name)
-  replies.recount(@hotel, Report { events }, name)
+  reply = replies.recount(@hotel, Report { events }, name)
+  settle(edit @hotel, edit @guests, edit tx, events, name, now)
+  reply
 }
 
 pub fn State.run_motors(edit self, edit tx: Tx, now: MonotonicTime) {
@@ -210,8 +209,7 @@ pub fn State.run_motors(edit self, edit tx: Tx, now: MonotonicTime) {
   claim (old @hotel).backdates_no_minute(now, @hotel)
 
   events = @hotel.run_motors()
-  @hotel.start_minutes(now)
-  @settle(edit tx, events, none)
+  settle(edit @hotel, edit @guests, edit tx, events, none, now)
 }
 
 // Trunks can be left where they jam every door that leads to them, which no guest can undo.
@@ -224,32 +222,50 @@ pub fn State.tidy_if_empty(edit self) {
   if @hotel.errands.is_empty() { @hotel = Hotel(plan.drawing) }
 }
 
-// Pays the tips, and passes on the news.
-fn State.settle(edit self, edit tx: Tx, events: [Event], actor: Name?) {
+// Finishes a path, a swap or a beat of the motors: it starts the minutes, pays the tips and passes
+// on the news. Word the reply before this, as a preview has to, since a preview is never settled.
+// It isn't a method, because State's claims don't hold until it's done.
+fn settle(
+  edit moved: Hotel,
+  edit everyone: Guests,
+  edit tx: Tx,
+  events: [Event],
+  actor: Name?,
+  now: MonotonicTime,
+) {
+  moved.start_minutes(now)
+  pay_tips(edit everyone, events)
+  announce(edit everyone, edit tx, events, actor)
+}
+
+fn pay_tips(edit everyone: Guests, events: [Event]) {
+  claim everyone.has_same_names(old everyone)
   claim every name: Name {
-    @guests.earnings(name) == (old @guests).earnings(name) + pay.income(events, name)
+    everyone.earnings(name) == (old everyone).earnings(name) + pay.income(events, name)
   }
 
   for done, event in events {
+    invariant everyone.has_same_names(old everyone)
     invariant every name: Name {
-      @guests.earnings(name) == (old @guests).earnings(name) + pay.income(events[..done], name)
+      everyone.earnings(name) == (old everyone).earnings(name) + pay.income(events[..done], name)
     }
 
     if event is :delivered(payee, _, dollars) | :shared(_, payee, dollars) {
-      @guests.tip(payee, dollars)
+      everyone.tip(payee, dollars)
     }
   }
-
-  @announce(edit tx, events, actor)
 }
 
-// Tells each guest what has happened to them. The actor reads it in their reply.
-fn State.announce(edit self, edit tx: Tx, events: [Event], actor: Name?) {
-  claim @guests.has_same_names(old @guests) and @guests.has_same_earnings(old @guests)
+// Tells each guest what has happened to them. The actor reads it in their reply, and is none for
+// the motors.
+fn announce(edit everyone: Guests, edit tx: Tx, events: [Event], actor: Name?) {
+  claim everyone.has_same_names(old everyone) and everyone.has_same_earnings(old everyone)
 
   for event in narration.without_earlier_rides(events) {
+    invariant everyone.has_same_names(old everyone)
+
     if narration.concerns(event) is some(name) and name != actor {
-      @guests.post_game_news(edit tx, name, narration.of_event(event, name))
+      everyone.post_game_news(edit tx, name, narration.of_event(event, name))
     }
   }
 }
@@ -293,7 +309,7 @@ fn State.call_porter(edit self, edit tx: Tx, newcomer: Name, now: MonotonicTime)
     events.append(before.lost_shares(name))
   }
 
-  @announce(edit tx, events, newcomer)
+  announce(edit @guests, edit tx, events, newcomer)
   events
 }
 
@@ -330,6 +346,6 @@ fn State.call_off(edit self, edit tx: Tx, name: Name) {
     narration.concerns(event) is some(helper) and @guests.has(helper)
   }
 
-  @announce(edit tx, events, name)
+  announce(edit @guests, edit tx, events, name)
   @hotel.return_to_lobby(name)
 }

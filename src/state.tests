@@ -145,14 +145,16 @@ test "a motor turns its door the way that `doors` says" {
 test "the tip goes to the guest with the job, whoever pushed" {
   var state = opening_day(1, ["Ann", "Bo"]), tx = Tx.for_test()
   job = state.board.jobs[0]
-  state.settle(edit tx, [:delivered("Bo", job, job.tip)], "Ann")
+  delivery = Event.delivered("Bo", job, job.tip)
+  settle(edit state.hotel, edit state.guests, edit tx, [delivery], "Ann", dawn)
   expect state.guests.tips("Bo") == job.tip and state.guests.tips("Ann") == 0
   expect state.guests.take_news("Bo").starts_with("* Delivered!")
 }
 
 test "a guest hears where a stranger has swept their suitcase, ahead of their next reply" {
   var state = opening_day(1, ["Ann", "Bo"]), tx = Tx.for_test()
-  state.settle(edit tx, [:carried("Ann", :suitcase("Bo"), Square { x: 1, y: 2 })], "Ann")
+  ride = Event.carried("Ann", :suitcase("Bo"), Square { x: 1, y: 2 })
+  settle(edit state.hotel, edit state.guests, edit tx, [ride], "Ann", dawn)
   expect state.answer(edit tx, "Bo", :say("Hey"), dawn)
     == "* Ann's push carries your suitcase to b3.\nYou say: Hey"
 }

@@ -7,6 +7,9 @@ pub fn Hotel.swap(edit self, name: Name, direction: Direction) -> List<Event> fa
   claim never panics
   claim if fails { identical(self, old self) }
   claim if fails SwapRefusal(why) { (old @floor).refuses_swap(name, direction, why) }
+  claim if succeeds {
+    every why: SwapRefusal { not (old @floor).refuses_swap(name, direction, why) }
+  }
 
   // After the two have changed places, all that happens is that those who've arrived deliver.
   claim before Hotel.deliver(so_far) { (old self).swaps_into(name, direction, so_far) }
@@ -42,6 +45,6 @@ fn Hotel.change_places(edit self, name: Name, direction: Direction) -> Event fai
   thing = @floor.swap(name, direction)
   @errands[name].lean = none
   if thing is :guest(other) { @errands[other].lean = none }
-  stop_minutes(edit @errands, @floor)
+  track_minutes(edit @errands, [:guest(name), thing], @floor)
   :swapped(name, thing, @floor.places[thing])
 }
