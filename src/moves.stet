@@ -291,38 +291,37 @@ fn Hotel.turn(edit self, turn: Turn, pusher: Name?) -> List<Event> fails Jam {
 
   before = @floor.places
   @floor.turn(turn)
-  moved = @floor.places.filter((thing, square) => square != before[thing])
+  moved = what_moved(before, @floor.places)
+  end_leans(edit @errands, moved, turn.group, @floor)
+  track_minutes(edit @errands, moved, @floor)
+  moved.map(thing => Event.carried(pusher, thing, @floor.places[thing]))
+}
 
-  for name, edit errand in @errands {
-    invariant every other, seen in @errands {
-      if (old self).lean_of(other) is some(side) and seen.lean is none {
-        moved.has(:guest(other)) or @floor.doors.get(side.pivot)?.group == turn.group
-      }
-    }
+fn what_moved(before: Map<Thing, Square>, after: Map<Thing, Square>) -> List<Thing> {
+  proved require every thing: Thing { before.has(thing) == after.has(thing) }
+  claim every thing: Thing { result.has(thing) == (after.get(thing) != before.get(thing)) }
 
-    invariant every other, seen in @errands {
-      if not _rest.has(other) and seen.lean is some(side) {
-        not moved.has(:guest(other)) and @floor.doors.get(side.pivot)?.group != turn.group
-      }
-    }
+  after.filter((thing, square) => square != before[thing]).keys()
+}
 
-    invariant every other, seen in @errands {
-      (old @errands).get(other) is some(was)
-        and (seen == was or seen == Errand { ..was, lean: none })
-    }
+// Ends the lean of each guest who has been moved, or whose door is in the group that has turned.
+fn end_leans(edit errands: Map<Name, Errand>, moved: [Thing], turned: Group, seen: Floor) {
+  proved require every _, errand in errands {
+    if errand.lean is some(side) { seen.doors.has(side.pivot) }
+  }
 
+  claim never panics
+  claim every name: Name { errands.has(name) == (old errands).has(name) }
+  claim every name, was in old errands {
+    ends = was.lean is some(side)
+      and (moved.has(:guest(name)) or seen.doors.get(side.pivot)?.group == turned)
+    errands.get(name) == if ends { Errand { ..was, lean: none } } else { was }
+  }
+
+  for name, edit errand in errands {
     side = errand.lean else continue
-    if moved.has(:guest(name)) or @floor.doors[side.pivot].group == turn.group {
-      errand.lean = none
-    }
+    if moved.has(:guest(name)) or seen.doors[side.pivot].group == turned { errand.lean = none }
   }
-
-  prove every thing: Thing {
-    moved.keys().has(thing) == (@floor.places.get(thing) != before.get(thing))
-  }
-
-  track_minutes(edit @errands, moved.keys(), @floor)
-  moved.map((thing, square) => Event.carried(pusher, thing, square))
 }
 
 pub fn Hotel.set_towing(edit self, name: Name, is_towing: Bool) {
