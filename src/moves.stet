@@ -158,42 +158,48 @@ fn Hotel.push(edit self, name: Name, side: Side) -> List<Event> fails Stop {
   claim if fails { (old self).readies_nothing(self) }
 
   door = @floor.doors[side.pivot]
-  spin = door.geared(side.spin)
-  pushers: List<Name> = match door.group.drive {
+  team = @gather_team(name, side)
+  turn = Turn { group: door.group, spin: door.geared(side.spin), pushers: @squares_of(team) }
+  proof team_asks_for_turn(old self, name, side, team, turn)
+  rides = @turn(turn, name) catch jam { fail Stop.jammed(jam) }
+  linked = @floor.pivots_of(turn.group).filter(pivot => pivot != side.pivot)
+  readied = if door.group.drive is :heavy { @ready_suitcases(rides, team) } else { [] }
+  [Event.pushed(side.pivot, side.spin, linked)] + rides + readied
+}
+
+// Returns the guests who make a push, if they're enough. Whoever pushes a heavy door leans on it,
+// and is joined by those who are shoving the same way.
+fn Hotel.gather_team(edit self, name: Name, side: Side) -> List<Name> fails Stop {
+  proved require not @is_in_lobby(name) and @floor.can_push(@square_of(name), side)
+  claim identical(@floor, old @floor)
+  claim (old self).only_leans(name, side, self)
+  claim every other: Name {
+    other == name or @lean_of(other) == (old self).lean_of(other)
+  }
+
+  claim if fails Stop(stop) { (old self).stops_push(name, side, stop) }
+  claim if succeeds {
+    (old self).is_team(name, side, result) and has_no_repeats(result)
+  }
+
+  claim if succeeds { (old self).is_strong_enough(name, side) }
+
+  door = @floor.doors[side.pivot]
+  match door.group.drive {
     :hand => [name]
     :motor => fail Stop.motor_driven(side.pivot)
     :heavy => {
       @errands[name].lean = side
+      spin = door.geared(side.spin)
       team = @leaning(door.group, spin)
-      prove team.has(name)
-      prove every other: Name {
-        team.has(other) == (other == name or (old self).is_shoving(other, door.group, spin))
-      }
-
+      proof two_are_enough(old self, name, side, team)
       if team.size < 2 {
         fail Stop.too_heavy(side.pivot, @leaning(door.group, grid.opposite(spin)).first())
       }
 
-      spec helper = if team[0] == name { team[1] } else { team[0] }
-      prove helper != name and team.has(helper)
-      prove (old self).is_shoving(helper, door.group, spin)
       team
     }
   }
-
-  turn = Turn { group: door.group, spin, pushers: @squares_of(pushers) }
-  prove (old self).is_strong_enough(name, side)
-  prove pushers.has(name)
-  prove turn.pushers.has(@square_of(name))
-  prove every other: Name {
-    pushers.has(other) == (other == name or (old self).helps(other, turn))
-  }
-
-  prove (old self).asks_for(name, side, turn)
-  rides = @turn(turn, name) catch jam { fail Stop.jammed(jam) }
-  linked = @floor.pivots_of(turn.group).filter(pivot => pivot != side.pivot)
-  readied = if door.group.drive is :heavy { @ready_suitcases(rides, pushers) } else { [] }
-  [Event.pushed(side.pivot, side.spin, linked)] + rides + readied
 }
 
 fn Hotel.squares_of(self, guests: [Name]) -> List<Square> {

@@ -96,6 +96,28 @@ spec fn Hotel.asks_for(self, name: Name, side: Side, turn: Turn) -> Bool {
     }
 }
 
+// The team is the pusher and, at a heavy door, everyone who was shoving the same way.
+spec fn Hotel.is_team(self, name: Name, side: Side, team: [Name]) -> Bool {
+  door = @floor.doors.get(side.pivot) else return false
+  team.has(name) and every other: Name {
+    is_helping =
+      door.group.drive is :heavy and @is_shoving(other, door.group, door.geared(side.spin))
+    team.has(other) == (other == name or is_helping)
+  }
+}
+
+// The pusher leans on the wing if its door is heavy. Nothing else has changed of any errand.
+spec fn Hotel.only_leans(self, name: Name, side: Side, next: Hotel) -> Bool {
+  is_heavy = @floor.doors.get(side.pivot)?.group.drive == :heavy
+  every other: Name {
+    if other == name and is_heavy and @errands.get(name) is some(errand) {
+      next.errands.get(name) == Errand { ..errand, lean: side }
+    } else {
+      next.errands.get(other) == @errands.get(other)
+    }
+  }
+}
+
 spec fn Hotel.helps(self, name: Name, turn: Turn) -> Bool {
   turn.group.drive is :heavy and @is_shoving(name, turn.group, turn.spin)
 }
@@ -128,4 +150,28 @@ proof fn own_lean_is_ignored(a: Hotel, b: Hotel, name: Name, side: Side) {
   prove every turn: Turn {
     if a.asks_for(name, side, turn) { b.asks_for(name, side, turn) }
   }
+}
+
+proof fn two_are_enough(hotel: Hotel, name: Name, side: Side, team: [Name]) {
+  require hotel.floor.doors.get(side.pivot)?.group.drive == :heavy
+  require hotel.is_team(name, side, team) and has_no_repeats(team)
+  claim hotel.is_strong_enough(name, side) == (team.size >= 2)
+
+  if team.size >= 2 {
+    helper = if team[0] == name { team[1] } else { team[0] }
+    prove helper != name and team.has(helper)
+  }
+}
+
+proof fn team_asks_for_turn(hotel: Hotel, name: Name, side: Side, team: [Name], turn: Turn) {
+  require hotel.is_team(name, side, team)
+  require hotel.floor.doors.get(side.pivot) is some(door)
+    and turn.group == door.group
+    and turn.spin == door.geared(side.spin)
+  require every thing, square in hotel.floor.places {
+    turn.pushers.has(square) == (thing is :guest(other) and team.has(other))
+  }
+
+  claim hotel.asks_for(name, side, turn)
+  claim if hotel.floor.places.get(:guest(name)) is some(square) { turn.pushers.has(square) }
 }
