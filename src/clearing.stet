@@ -76,6 +76,16 @@ spec fn Hotel.opens_without(self, party: [Name], x: Int) -> Bool {
     }
 }
 
+// They're all lingering, their going opens a way in, and each of them stands in any way that it
+// opens.
+spec fn Hotel.may_be_sent_back(self, party: [Name], now: MonotonicTime) -> Bool {
+  (every name in party { @is_lingering(name, now) })
+    and (any x in 0..grid.width - 1 { @opens_without(party, x) })
+    and every x in 0..grid.width - 1 {
+      if @opens_without(party, x) { @all_block(party, x) }
+    }
+}
+
 spec fn belongs_to(thing: Thing, party: [Name]) -> Bool {
   thing is :guest(name) | :suitcase(name) and party.has(name)
 }
@@ -102,6 +112,51 @@ proof fn some_way_has_only_guests(hotel: Hotel) {
 
 spec fn is_two_at_most(party: [Name]) -> Bool {
   party.size < 2 or (party.size == 2 and party[0] != party[1])
+}
+
+// If the smallest party's going opens some other way in too, that way's own party is among them and
+// is no smaller. So the two are the same guests, and nobody goes for nothing.
+proof fn smallest_party_will_do(
+  hotel: Hotel,
+  now: MonotonicTime,
+  parties: [List<Name>?],
+  fewest: List<Name>?,
+) {
+  require parties.size == grid.width - 1
+  require every x in 0..grid.width - 1 { parties[x] == hotel.lingerers_blocking(x, now) }
+  require fewest is none or parties.has(fewest)
+  require every x in 0..grid.width - 1 {
+    if parties[x] is some(party) { fewest is some(chosen) and chosen.size <= party.size }
+  }
+
+  claim if fewest is some(chosen) { hotel.may_be_sent_back(chosen, now) }
+  claim if hotel.has_a_way_in() { fewest is some(chosen) and chosen.is_empty() }
+
+  prove every x in 0..grid.width - 1 {
+    if hotel.is_way_in(row_8_square(x), row_8_square(x + 1)) {
+      parties[x] is some(party) and party.is_empty()
+    }
+  }
+
+  chosen = fewest else return
+  prove is_two_at_most(chosen)
+  prove every name in chosen { hotel.is_lingering(name, now) }
+  prove every x in 0..grid.width - 1 {
+    if hotel.opens_without(chosen, x) { hotel.all_block(chosen, x) }
+  } by {
+    prove hotel.can_clear(x, now)
+    if parties[x] is some(party) {
+      prove chosen.size <= party.size and is_two_at_most(party)
+      prove every name: Name {
+        if hotel.blocks(name, x) { chosen.has(name) }
+      }
+
+      prove parties[x] == hotel.lingerers_blocking(x, now)
+      prove hotel.all_block(party, x)
+      prove every name in party { chosen.has(name) }
+      same_guests(party, chosen)
+    }
+  }
 }
 
 proof fn same_guests(part: [Name], whole: [Name]) {

@@ -57,52 +57,25 @@ pub fn Hotel.make_way(edit self, now: MonotonicTime) -> List<Name> {
   party
 }
 
+// Returns the smallest party of lingering guests whose going would open a way in, if there is one.
 // Of equally few, it picks those whose earliest job was taken first, and likewise for the next.
 fn Hotel.fewest_lingerers(self, now: MonotonicTime) -> List<Name>? {
   claim if result is none {
     every x in 0..grid.width - 1 { not @can_clear(x, now) }
   }
 
-  claim if result is some(party) {
-    (every name in party { @is_lingering(name, now) })
-      and (any x in 0..grid.width - 1 { @opens_without(party, x) })
-      and every x in 0..grid.width - 1 {
-        if @opens_without(party, x) { @all_block(party, x) }
-      }
-  }
-
+  claim if result is some(party) { @may_be_sent_back(party, now) }
   claim if @has_a_way_in() { result is some(party) and party.is_empty() }
 
   parties = List.filled_by(grid.width - 1, x => @lingerers_blocking(x, now))
-  prove every x in 0..grid.width - 1 {
-    if @is_way_in(row_8_square(x), row_8_square(x + 1)) {
-      parties[x] is some(party) and party.is_empty()
-    }
-  }
-
-  fewest = try parties
-    .filter_map(party => party)
-    .min_by(party => (party.size, party.map(name => @errands[name].taken_at).sorted()))
-  prove is_two_at_most(fewest)
-  prove every name in fewest { @is_lingering(name, now) }
-  prove every x in 0..grid.width - 1 {
-    if @opens_without(fewest, x) { @all_block(fewest, x) }
-  } by {
-    prove @can_clear(x, now)
-    if parties[x] is some(party) {
-      prove fewest.size <= party.size and is_two_at_most(party)
-      prove every name: Name {
-        if @blocks(name, x) { fewest.has(name) }
-      }
-
-      prove parties[x] == @lingerers_blocking(x, now)
-      prove @all_block(party, x)
-      prove every name in party { fewest.has(name) }
-      same_guests(party, fewest)
-    }
-  }
-
+  fewest = copy parties.filter_map(party => party).min_by(party => (party.size, @job_times(party)))
+  proof smallest_party_will_do(self, now, parties, fewest)
   fewest
+}
+
+// When each of them took their job, earliest first.
+fn Hotel.job_times(self, party: [Name]) -> List<MonotonicTime> {
+  party.map(name => @errands[name].taken_at).sorted()
 }
 
 // Returns who would have to go to open the way in at x and x + 1, if a porter can open it.
