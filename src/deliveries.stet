@@ -66,9 +66,7 @@ fn Errand.payments(self, courier: Name) -> List<Event> {
 
 fn Hotel.arrivals(self) -> List<Name> {
   claim every name: Name { result.has(name) == @is_at_room(name) }
-  claim every i in 0..result.size {
-    every j in 0..i { result[i] != result[j] }
-  }
+  claim has_no_repeats(result)
 
   @errands.filter_map((name, errand) => {
     if @has_arrived(name, errand) { name } else { none }

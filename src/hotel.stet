@@ -2,6 +2,7 @@
 // floor and has room for everybody.
 part clearing
 part deliveries
+part events
 part grand
 part lingering
 part minutes

@@ -1,17 +1,6 @@
 // Steps, pushes and motors.
 part of hotel
 
-pub type Event =
-  | pushed(door: Pivot, spin: Spin, linked: List<Pivot>)
-  | carried(pusher: Name?, thing: Thing, to: Square)  // With no pusher, a motor did it.
-  | swapped(swapper: Name, thing: Thing, to: Square)
-  | kicked(kicker: Name, owner: Name, door: Pivot)
-  | readied(courier: Name)
-  | helped(courier: Name, helper: Name)
-  | called_off(courier: Name, helper: Name)
-  | delivered(name: Name, job: Job, kept: Int)  // They keep what's left of the tip.
-  | shared(courier: Name, helper: Name, dollars: Int)
-
 // Why a step wasn't taken.
 pub type Stop =
   | outside_wall
@@ -19,8 +8,6 @@ pub type Stop =
   | jammed(Jam)
   | motor_driven(Pivot)
   | too_heavy(door: Pivot, opponent: Name?)
-
-pub data Report { events: List<Event> = [], stop: Stop? = none, call: Call? = none }
 
 // Follows the path until it ends, a step is stopped or the guest's suitcase is delivered.
 pub fn Hotel.go(edit self, name: Name, path: [Direction]) -> Report {
@@ -214,9 +201,7 @@ fn Hotel.squares_of(self, guests: [Name]) -> List<Square> {
 // Returns the guests who are trying to turn the group that way, at any of its doors.
 fn Hotel.leaning(self, group: Group, spin: Spin) -> List<Name> {
   claim every name: Name { result.has(name) == @is_shoving(name, group, spin) }
-  claim every i in 0..result.size {
-    every j in 0..i { result[i] != result[j] }
-  }
+  claim has_no_repeats(result)
 
   @errands.filter_map((name, errand) => {
     side = try errand.lean
