@@ -1,66 +1,84 @@
 # The Revolving Door Hotel
 
-A shared maze in which every wall is a wing of a revolving door. Take a job in the lobby, and get a
-suitcase to its room. Your push may turn doors on the far side of the hotel, carry a stranger
-somewhere new, or jam against their luggage.
+This is a game for many players, who reach it over TCP. They share a maze in which every wall is a
+wing of a revolving door. You take a job in the lobby, and earn a tip by getting a suitcase to its
+room. Your push may turn doors on the far side of the hotel, carry a stranger somewhere new, or jam
+against their luggage.
+
+## Running it
+
+Build the server and start it:
 
     stet build
     tmp/main --listen 127.0.0.1:4000
 
-Players connect with any line-by-line client, such as `nc 127.0.0.1 4000`, and type a name. There
-are no passwords, and nothing is saved.
+Then connect with any line-by-line client, such as `nc 127.0.0.1 4000`. There are no passwords, and
+nothing is saved. The server exits with 2 if its options are wrong, and with 1 if it can't listen.
 
-## Playing
+## Your first delivery
 
-Try `take`, `preview wwnwn`, and then `wwnwn`. Each move draws the map. Here are its bottom rows:
+Try this alone on a fresh server. Type what follows each `>`, as slowly as you like, though a guest
+who is silent for 15 minutes is checked out. A `…` stands for text that's left out here.
 
-    6 | . | . | .   @ |###| . | . | . | .   .   . | .   . | . |
-      |    ---M---    o       o       1--- ---o--- ---3---    |
-    7 | . | .   . |[@]| .   . | .   .   . | . | . | .   .   . |
-      |   2---    o       o--- ---o       o       5    ---o   |
-    8 | .   .   . | .   .   .   .   .   .   .   . | .   .   . |
-      +======================== lobby ========================+
+    This is the Revolving Door Hotel. What name, please?
+    > Ann
+    Welcome, Ann. Every wall here is a wing of a revolving door.
+    …
+    > take
+    …
+    Job …: a suitcase of … to room … at …, for $….
+    You're at g8. Your suitcase is in tow at h8.
+    > wwnw
+    …
+    You're at d7. Your suitcase is in tow at e7.
+    > n
+    …
     Door d6:e7 turns clockwise.
     Your push carries you to d6.
     Your push carries your suitcase to d7.
+    …
 
-You're `@`, and `[@]` is your suitcase. It follows you as you walk, but pushing a door takes both
-hands, so go back for it or have a wing sweep it along. Get either of you onto your room's mat,
-`<*>`, with the other next to it and no wing between, and you're tipped.
+Each letter of `wwnw` is a step to the west or the north. The last `n` walked into a wing, and so
+pushed its door round. Every move draws the whole map, and columns d to f of its last three rows
+now look like this:
 
-| On the map | |
+        d   e   f
+    6   @ |###| . |
+          o       o
+    7 |[@]| .   . |
+      o       o---
+    8 | .   .   .
+
+Your job's room, its tip and what's in the suitcase were drawn at random. Find that room in this
+table, and type its path on one line.
+
+| Room | Path |
 |-|-|
-| `o` | A door. Step into one of its wings, and it makes a quarter turn, sweeping along whatever its wings meet. |
-| `1` to `5` | Doors with the same digit are geared together. |
-| `H` | Heavy doors, also geared together. Push one and you lean on it, until a second guest shoves too. |
-| `M` | A motor turns this door every five seconds, and `doors` says which way. It can't be pushed. |
-| `X` | A wedged door, which holds its whole group. |
-| `###` | A lost trunk, which jams any wing that meets it. Step into it to change places with it. |
+| 101 | `nwesnwwwew` |
+| 102 | `sseeeeeeeneenssennwnne` |
+| 201 | `nwesnwwnwn` |
+| 202 | `sseeeeeeeneenssennwnnwneesn` |
+| 301 | `nwesnwwnwnnn` |
+| 302 | `nwesnwwnwnesenwnenwwssenssennnsnee` |
+| 303 | `sseeeeeeennwwsenesnnensnnewnnww` |
+| 304 | `sseeeeeeeneenssennwnnwneesnnn` |
 
-A step bumps into another guest or their suitcase, but you can `swap` places with either, and they
-needn't agree. Your own suitcase stays where it is, and wedges and towing are left as they were. A swap
-can't go through a wing or be part of a path, and it has no preview.
+The reply ends like this, and `who` then shows your tip:
 
-Every two minutes, if nobody is out on a job, the doors and trunks are put back as they began.
+    Delivered! Room … sends you back to the lobby with a $… tip.
+    You're in the lobby. Type 'jobs', or 'take' one.
 
-You're *lingering* once you or your suitcase has been on row 8 for the last 60 seconds of your
-present job, without a break. The minute starts at `take`. It starts again whenever one of you comes
-onto row 8 while neither was there, by anyone's step, push or swap, even partway through a path.
-Moving along row 8 doesn't restart it, and nor does one of you leaving while the other stays.
+Two things depend on when you type. Motors turn the doors that are marked `M`, so their wings differ
+from one map to the next, but these paths keep clear of them. And if you wait in the lobby, you hear
+of a new job every two minutes, and `take` may give you a later one.
 
-If a `take` finds every way in crowded, a porter sends back the fewest lingering guests whose going
-opens one, just as if they'd given up. Of equally few, those go whose earliest job was taken first,
-and then likewise for the next. If their going can't open a way in, nobody goes. So guests who keep
-taking fresh jobs, or leaving row 8 and coming back, can still crowd the way in.
+## Playing
 
-One of the five jobs is *grand*, and tips four times as much. Its suitcase is *waiting*, and can't be
-delivered, until a turn of the heavy doors sweeps it. Get it onto one of the four squares around an
-`H` and push a heavy door, and everyone hears you call for a shove, and which way to push. The other
-guests whose shove first sweeps it are its *helpers*. When you deliver, they share a quarter of the
-tip equally, rounded down to a dollar each, and you get the rest. They're paid wherever they are,
-unless they've disconnected. If your job ends in any other way, nobody is paid.
+Your suitcase follows you as you walk, but pushing a door takes both hands, so go back for it or have
+a wing sweep it along. You deliver when either of you is on your room's mat, and the other is next to
+it with no wing between.
 
-| Command | |
+| Command | What it does |
 |-|-|
 | `jobs`, `take`, `take 3`, `take grand` | Read the board, and take the oldest ordinary job or the one that you name. |
 | `n`, `e`, `s`, `w`, `nne` | Step or push, once or several times. `news` by itself isn't a path, so type `go news` for that one. |
@@ -70,12 +88,53 @@ unless they've disconnected. If your job ends in any other way, nobody is paid.
 | `wedge n`, `unwedge`, `kick n` | Wedge the door on that side of you, take your wedge back, or kick out anyone's. |
 | `give up` | Drop the job and return to the lobby, from anywhere. |
 | `look`, `doors`, `who` | See the map, the gears and motors, or the guests and their tips. |
-| `say hello`, `help`, `quit` | |
+| `say hello`, `help`, `quit` | Speak to everyone, list the commands, or leave. |
 
+| On the map | What it is |
+|-|-|
+| `@`, `[@]` | You and your suitcase. Another guest and theirs look like `Ann` and `[A]`. |
+| `<*>` | The mat of your room. The other mats show their rooms' numbers. |
+| `---`, `\|` | A wing of a door. |
+| `o` | A door. Step into one of its wings, and it makes a quarter turn, sweeping along whatever its wings meet. |
+| `1` to `5` | Doors with the same digit are geared together. |
+| `H` | Heavy doors, also geared together. Push one and you lean on it, until a second guest shoves too. |
+| `M` | A motor turns this door every five seconds, and `doors` says which way. It can't be pushed. |
+| `X` | A wedged door, which holds its whole group. |
+| `###` | A lost trunk, which jams any wing that meets it. Step into it to change places with it. |
+
+### Swaps
+A step bumps into another guest or their suitcase, but you can `swap` places with either, and they
+needn't agree. Your own suitcase stays where it is, and wedges and towing are left as they were. A swap
+can't go through a wing or be part of a path, and it has no preview.
+
+### Grand jobs
+One of the five jobs is *grand*, and tips four times as much. Its suitcase is *waiting*, and can't be
+delivered, until a turn of the heavy doors sweeps it. Get it onto one of the four squares around an
+`H` and push a heavy door, and everyone hears you call for a shove, and which way to push. The other
+guests whose shove first sweeps it are its *helpers*. When you deliver, they share a quarter of the
+tip equally, rounded down to a dollar each, and you get the rest. They're paid wherever they are,
+unless they've disconnected. If your job ends in any other way, nobody is paid.
+
+### News
 Each reply ends with an empty line. News arrives between replies, on lines that begin with `* `. Talk
 and news of the game may each have 16 KB waiting for you, and you're told if you miss some of either.
 A call for a shove counts as talk. However often another guest's path carries you, you hear only of
 the last time, and likewise for your suitcase.
+
+### Tidying
+Every two minutes, if nobody is out on a job, the doors and trunks are put back as they began. Until
+then, trunks can wall a room off.
+
+### Porters
+You're *lingering* once you or your suitcase has been on row 8 for the last 60 seconds of your
+present job, without a break. The minute starts at `take`. It starts again whenever one of you comes
+onto row 8 while neither was there, by anyone's step, push or swap, even partway through a path.
+Moving along row 8 doesn't restart it, and nor does one of you leaving while the other stays.
+
+If a `take` finds every way in crowded, a porter sends back the fewest lingering guests whose going
+opens one, just as if they'd given up. Of equally few, those go whose earliest job was taken first,
+and then likewise for the next. If their going can't open a way in, nobody goes. So guests who keep
+taking fresh jobs, or leaving row 8 and coming back, can still crowd the way in.
 
 ## What's proved and what's tested
 
