@@ -138,51 +138,149 @@ taking fresh jobs, or leaving row 8 and coming back, can still crowd the way in.
 
 ## What's proved and what's tested
 
-Proved, for any layout of doors and any crowd:
-- **Squares.** Two guests or pieces of luggage are never on the same square. A step, a swap or a turn never takes anything through a wing, or makes it appear or vanish.
-- **Steps.** A step that meets no wing moves you, and at most your own suitcase or a trunk that you step into. Only the outside wall, another guest or their suitcase can stop it. A path is followed in order, until it ends, a step is stopped or you deliver.
-- **Swaps.** You change places with the other guest, or their suitcase, on that side. That moves nothing else, and changes no door, wedge or towing, though a delivery may follow. A swap is refused exactly when there's no such guest or suitcase, or a wing is between you. Then nothing changes, nobody is sent news, and the reason that you're given is true. No other command makes a swap.
-- **Pushes.** A push with nothing in its way turns that door the way that you pushed it, and takes you along. A heavy door needs a second guest shoving the same way, and a door with a motor can't be pushed. You only lean on a wing that's beside you. You stop when it turns, or when you try another step, are swept away, are moved by a swap or leave.
-- **Turns.** A turn moves every door of its group and no other, or else it jams and no door, guest or luggage moves. It jams exactly when a wedge, a trunk or a collision is in its way, and the cause that it gives is really there. Each time the motors run, each is tried once, always the same way round.
-- **Wedges.** You have one wedge at most. Moving it, taking it back, having it kicked out or leaving disturbs nobody else's.
-- **Jobs.** The board always has one grand job and four ordinary ones. From the lobby you get the job that you ask for, unless every way in is crowded, and it then comes off the board. You and your suitcase are on the floor exactly when you have a job.
-- **Porters.** A `take` only ends your job if you're lingering, the newcomer had no way in, and they come in on a square that you or your suitcase had. Nobody's tips change. If everyone with anything on row 8 is lingering, you can take any job on the board from the lobby.
-- **Lingering.** Your minute is running exactly when you or your suitcase is on row 8. It lasts through a path or a swap unless that leaves neither of you there, even for one step. No command or motor starts it earlier than now. So you're only lingering after a whole minute there.
-- **Sweeps.** A grand suitcase starts out waiting. It stops waiting when a shove turns the heavy doors and they move it, and in no other way. Its helpers are just the other guests whose shove made that turn, and nobody is added later. Every helper is checked in, so a newcomer to a name inherits no share.
-- **Deliveries.** After each step, swap or motor's turn, whoever caused it, you deliver exactly when you've reached your room with a suitcase that isn't waiting. Each delivery pays out exactly its job's tip, once, and only to its guest and its helpers. An ordinary job has no helpers. No command or motor changes tips in any other way. Each helper's share is worked out as an equal part of a quarter, rounded down. That they're then paid that very sum is only tested.
-- **Giving up** always puts a checked-in guest in the lobby, and takes their suitcase and their wedge off the floor. It changes nobody's tips, and ends nobody else's job.
-- **Tidying** never happens while anyone is out on a job, and changes no tips or jobs.
-- **Talk,** including a call for a shove, never displaces news that's waiting for you, or uses any of the 16 KB for news of the game. A line of that news is queued for you whenever there's room, unless you've missed some and have yet to catch up. Counting the room that's left, and sending the news, are only tested. If you aren't reading, talk can still fill your connection, and you then miss any news of the game past those 16 KB.
-- **News of a path.** Of the times that it carries a guest or a suitcase, just the last is picked as news, along with all its other events, in order. Passing those on, and where a ride comes among the rest, are only tested.
-- **A preview** changes nothing, sends nobody news, and reads just as the move does if you make it before anything else changes.
-- **`news`** changes nothing.
+What's proved holds for any layout of doors and any crowd. The proofs have two limits:
+- They cover what happens in the hotel. How a line is read and how a reply is worded are only tested.
+- They assume that a command doesn't panic, which is to stop on an internal error. Only `give up` is
+  proved never to. A panic would undo the command and disconnect its guest, or skip one round of the
+  motors, of new jobs or of tidying.
 
-The proofs cover what happens in the hotel, and not how a line is read or a reply is worded. They
-also assume that a command doesn't panic, which is to stop on an internal error. `give up` is the only
-command that's proved never to. A panic would undo the command and disconnect its guest, or skip one
-round of the motors, of new jobs or of tidying.
+### Steps, swaps and previews
+These are proved:
+- Two guests or pieces of luggage are never on the same square.
+- No step, swap or turn takes anything through a wing, or makes it appear or vanish.
+- A step that meets no wing moves you, and at most your own suitcase or a trunk that you step into.
+  Only the outside wall, another guest or their suitcase can stop it.
+- A path is followed in order, until it ends, a step is stopped or you deliver.
+- A swap exchanges you with the other guest, or their suitcase, on that side. It moves nothing else,
+  and changes no door, wedge or towing, though a delivery may follow. No other command makes a swap.
+- A swap is refused exactly when there's no such guest or suitcase, or a wing is between you. Then
+  nothing changes, nobody is sent news, and the reason that you're given is true.
+- A preview changes nothing, and sends nobody news. It reads just as the move does, if you make the
+  move before anything else changes.
 
-Only tested:
-- Reading names and commands, refusing reserved names, handing each command to the right function, and reading the doors and gears from the plan.
-- The map, the wording of replies, which moves a push or a swap reports, and who hears what news.
-- That a grand job tips four times as much, and that job 5 is the first.
-- When a guest calls for a shove, and the sum and the directions that the call gives.
-- That each heavy door in the plan has four wings, so that a shove sweeps all four squares around it.
-- That `drop` and `grab` stop and start towing.
-- That a wedge is named first among several causes of a jam.
-- That a porter sends back the fewest guests, and the earliest of equally few, and still acts when only some of those on row 8 are lingering.
-- That no other command starts your minute again.
-- The timing of the motors and of new jobs, and reading the clock for a porter.
-- That everyone gets whole replies and a prompt goodbye when the server is told to stop.
-- That an empty floor is put back as it began, and that a lone guest can then deliver an ordinary suitcase to every room. Until then, trunks can wall a room off.
-- That a guest is checked in for just as long as they're connected, races between guests, the limits on lines, pace and news, and 500 guests at once.
+These are only tested:
+- `drop` and `grab` stop and start towing.
+- A push or a swap reports the right moves.
 
-Checked at run time: that the plan doesn't link two doors that share a square, or have over five trunks, at startup.
+### Doors and wedges
+These are proved:
+- A push with nothing in its way turns that door the way that you pushed it, and takes you along.
+- A heavy door needs a second guest shoving the same way. A door with a motor can't be pushed.
+- You only lean on a wing that's beside you. You stop when it turns, or when you try another step,
+  are swept away, are moved by a swap or leave.
+- A turn moves every door of its group and no other. Or else it jams, and no door, guest or luggage
+  moves.
+- A turn jams exactly when a wedge, a trunk or a collision is in its way, and the cause that it gives
+  is really there.
+- Each time the motors run, each is tried once, and always the same way round.
+- You have one wedge at most. Moving it, taking it back, having it kicked out or leaving disturbs
+  nobody else's.
+- Tidying never happens while anyone is out on a job, and changes no tips or jobs.
+
+These are only tested:
+- The doors and gears are read rightly from the plan, and the map shows them.
+- A wedge is named first among several causes of a jam.
+- The motors turn on time.
+- An empty floor is put back as it began, and a lone guest can then deliver an ordinary suitcase to
+  every room.
+
+The server checks as it starts that the plan has at most five trunks, and doesn't link two doors that
+share a square.
+
+### Jobs and tips
+These are proved:
+- The board always has one grand job and four ordinary ones.
+- From the lobby you get the job that you ask for, unless every way in is crowded. It then comes off
+  the board.
+- You and your suitcase are on the floor exactly when you have a job.
+- You deliver exactly when you've reached your room with a suitcase that isn't waiting. That's so
+  after each step, swap or motor's turn, whoever caused it.
+- A delivery pays out exactly its job's tip, once, and only to its guest and its helpers. No command
+  or motor changes tips in any other way.
+- Giving up always puts a checked-in guest in the lobby, and takes their suitcase and their wedge off
+  the floor. It changes nobody's tips, and ends nobody else's job.
+
+That new jobs are posted on time is only tested.
+
+### Grand jobs and shares
+These are proved:
+- A grand suitcase starts out waiting. It stops waiting when a shove turns the heavy doors and they
+  move it, and in no other way.
+- Its helpers are just the other guests whose shove made that turn, and nobody is added later. An
+  ordinary job has no helpers.
+- Every helper is checked in, so a newcomer to a name inherits no share.
+- Each helper's share is worked out as an equal part of a quarter of the tip, rounded down.
+
+These are only tested:
+- Each helper is then paid that very sum.
+- A grand job tips four times as much, and job 5 is the first.
+- A guest calls for a shove at the right times, and the call gives the right sum and directions.
+- Each heavy door in the plan has four wings, so a shove sweeps all four squares around it.
+
+### Lingering and porters
+These are proved:
+- Your minute is running exactly when you or your suitcase is on row 8. It lasts through a path or a
+  swap, unless that leaves neither of you there, even for one step.
+- No command or motor starts your minute earlier than now, so you're only lingering after a whole
+  minute there.
+- A `take` only ends your job if you're lingering, the newcomer had no way in, and they come in on a
+  square that you or your suitcase had. Nobody's tips change.
+- If everyone with anything on row 8 is lingering, you can take any job on the board from the lobby.
+
+These are only tested:
+- No other command starts your minute again, and the clock is read rightly.
+- A porter sends back the fewest guests, and the earliest of equally few.
+- A porter still acts when only some of those on row 8 are lingering.
+
+### News and connections
+These are proved:
+- Talk, including a call for a shove, never displaces news that's waiting for you. Nor does it use
+  any of the 16 KB for news of the game.
+- A line of that news is queued for you whenever there's room, unless you've missed some and have yet
+  to catch up.
+- Of the times that a path carries a guest or a suitcase, just the last is picked as news. All of the
+  path's other events are picked too, in order.
+- The command `news` changes nothing.
+
+If you aren't reading, talk can still fill your connection. You then miss any news of the game past
+those 16 KB.
+
+These are only tested:
+- The room that's left for news is counted rightly, and the news is sent to the right guests.
+- What's picked from a path is passed on, with each ride in its place among the rest.
+- Reserved names are refused, and each command is handed to the right function.
+- A guest is checked in for just as long as they're connected.
+- The limits on lines, pace and news are kept.
+- The server copes with races between guests, and with 500 guests at once.
+- Everyone gets whole replies and a prompt goodbye when the server is told to stop.
 
 ## The code
 
-In src/, `grid`, `doors`, `floor` and `turns` are the mechanics, and `plan` is a drawing of the hotel.
-`hotel`, `moves`, `swaps`, `deliveries`, `grand`, `wedging`, `porters` and `jobs` are the rules of play.
-`state` carries out each command, `picture` and `narration` show the result, and `talk` handles a connection.
-`outcomes`, `lingering`, `shares` and `promises` are only for proofs: they say what a move and a porter
-have to do, who may be paid, and what holds of a whole command.
+The code is in src/. A line that a guest types goes down the first four rows of this table.
+
+| Files | What they do |
+|-|-|
+| `main`, `session`, `names`, `commands` | They start the server, handle each connection and read its lines. |
+| `state`, `guests`, `jobs` | They carry out each command, and keep the tips, the news and the board. |
+| `hotel`, with its parts `moves`, `swaps`, `wedging`, `deliveries`, `grand`, `minutes`, `porters` and `events` | They are the rules of play. |
+| `floor`, `turns`, `doors`, `grid` | They are the mechanics of the maze. |
+| `replies`, `narration`, `picture` | They word the replies and the news, and draw the map. |
+| `plan`, `blueprint` | They hold a drawing of the hotel, and read it. |
+| `clockwork` | It runs the motors, posts new jobs and tidies the floor. |
+
+These files are only for proofs:
+
+| File | What it says |
+|-|-|
+| `outcomes` | What a step, a push or a swap has to do. |
+| `pay` | Who is paid, and how much. |
+| `sweeps` | What readies a grand suitcase, and who its helpers are. |
+| `lingering` | When a guest's minute runs. |
+| `clearing` | What a porter may and must do. |
+| `promises` | That giving up always works, and that a preview comes true. |
+
+A module's tests are beside it, and the slow models are in hotel.tests and state.tests. src/scenes/
+tests the whole server on a simulated network, with a file for each topic, and the helpers that they
+share are in src/main.tests. test/visit.py loads the built server over real sockets.
+
+Run `stet prove` for the proofs, and `stet test --scripts` for all the tests.
