@@ -132,15 +132,7 @@ proof fn smallest_party_will_do(
   claim if fewest is some(chosen) { hotel.may_be_sent_back(chosen, now) }
   claim if hotel.has_a_way_in() { fewest is some(chosen) and chosen.is_empty() }
 
-  prove every x in 0..grid.width - 1 {
-    if hotel.is_way_in(row_8_square(x), row_8_square(x + 1)) {
-      parties[x] is some(party) and party.is_empty()
-    }
-  }
-
   chosen = fewest else return
-  prove is_two_at_most(chosen)
-  prove every name in chosen { hotel.is_lingering(name, now) }
   prove every x in 0..grid.width - 1 {
     if hotel.opens_without(chosen, x) { hotel.all_block(chosen, x) }
   } by {

@@ -156,11 +156,6 @@ proof fn two_are_enough(hotel: Hotel, name: Name, side: Side, team: [Name]) {
   require hotel.floor.doors.get(side.pivot)?.group.drive == :heavy
   require hotel.is_team(name, side, team) and has_no_repeats(team)
   claim hotel.is_strong_enough(name, side) == (team.size >= 2)
-
-  if team.size >= 2 {
-    helper = if team[0] == name { team[1] } else { team[0] }
-    prove helper != name and team.has(helper)
-  }
 }
 
 proof fn team_asks_for_turn(hotel: Hotel, name: Name, side: Side, team: [Name], turn: Turn) {

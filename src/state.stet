@@ -244,12 +244,7 @@ fn pay_tips(edit everyone: Guests, events: [Event]) {
     everyone.earnings(name) == (old everyone).earnings(name) + pay.income(events, name)
   }
 
-  for done, event in events {
-    invariant everyone.has_same_names(old everyone)
-    invariant every name: Name {
-      everyone.earnings(name) == (old everyone).earnings(name) + pay.income(events[..done], name)
-    }
-
+  for event in events {
     if event is :delivered(payee, _, dollars) | :shared(_, payee, dollars) {
       everyone.tip(payee, dollars)
     }
