@@ -32,7 +32,7 @@ spec fn minute_after_move(was: Minute, is_on_row_8: Bool) -> Minute {
 }
 
 // The minute of each guest with a thing among those that moved is up to date. Nothing else changes.
-spec fn tracks_minutes(
+spec fn minutes_are_up_to_date(
   before: Map<Name, Errand>,
   moved: [Thing],
   seen: Floor,

@@ -19,17 +19,17 @@ pub type Minute =
 const patience = 60s
 
 // Looks again at each guest who has moved, or whose suitcase has. Looking at everyone would slow a
-// long path.
-fn track_minutes(edit errands: Map<Name, Errand>, moved: [Thing], seen: Floor) {
+// long path, and so would a call at each step.
+inline fn track_minutes(edit errands: Map<Name, Errand>, moved: [Thing], seen: Floor) {
   proved require every thing in moved {
     if thing is :guest(name) | :suitcase(name) { errands.has(name) }
   }
 
   claim never panics
-  claim tracks_minutes(old errands, moved, seen, errands)
+  claim minutes_are_up_to_date(old errands, moved, seen, errands)
 
   for done, thing in moved {
-    invariant tracks_minutes(old errands, moved[..done], seen, errands)
+    invariant minutes_are_up_to_date(old errands, moved[..done], seen, errands)
 
     :guest(name) | :suitcase(name) = thing else continue
     edit errand = errands[name]
