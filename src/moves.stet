@@ -47,7 +47,6 @@ pub fn Hotel.go(edit self, name: Name, path: [Direction]) -> Report {
     invariant pay.accounts_for_shares(old self, :walker(name), events, self)
     invariant (old self).owes_it_to_steps(events, self)
     invariant (old self).carries_minutes_through_steps(self)
-    invariant (old self).backdates_no_minute(none, self)  // This spares the prover a long search.
     invariant every other: Name {
       if @is_waiting(other) { (old self).is_waiting(other) }
     }
